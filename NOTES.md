@@ -1,0 +1,22 @@
+# Notes
+
+## Open questions about the spec
+- **May a value be negative?** The spec speaks of delays, but asks only for exact reduction. So a
+  solution is any rational values that give the totals. If A-B takes 5 and A-B-C takes 3, then B-C
+  gets -2, with the combination that shows it, and that isn't a contradiction. Nor does a total of
+  0 pin its edges to 0. Every value that's given also holds if delays can't be negative.
+- **May a suggested path pass a node twice?** The spec doesn't say, so the caller chooses. The usual
+  choice allows it, but not turning straight back along an edge. That can be answered exactly on a
+  large graph, which paths that never revisit a node can't.
+- **Is there any tolerance for noise?** None: "exactly" is taken at its word, so totals that disagree
+  by 1 contradict each other.
+
+## Rules that must always hold
+1. An edge, a run or a path gets a value only if every solution of my measurements agrees on it, and
+   I'm given the combination that proves it. If they do all agree, I get the value.
+2. A suggested path is one that I permitted, and measuring it always tells me something new. I'm only
+   told that there's none when no permitted path would.
+3. Measurements that contradict each other are never accepted, and the set that I'm shown really can't
+   all be true.
+4. Edges that I'm told can never be told apart can't be, by any measurement that I've made or permitted.
+5. A faulty edge is never cleared, and a sound edge is never called a culprit.
