@@ -1,0 +1,116 @@
+// The graph that's being measured, and routes through it.
+
+// A link between two named nodes. It has one value, whichever way it's crossed. If the two
+// directions may differ, use two one-way edges.
+pub data Edge { from: Text, to: Text, is_two_way: Bool }
+
+pub fn Edge.one_way(from: Str, to: Str) -> Edge { Edge { from, to, is_two_way: false } }
+pub fn Edge.two_way(from: Str, to: Str) -> Edge { Edge { from, to, is_two_way: true } }
+
+pub Edge is Shown {
+  fn text(self) -> Text { "{@from} {if @is_two_way { "<->" } else { "->" }} {@to}" }
+}
+
+// Returns the node that this edge leads to from `node`, or none if it can't be taken from there.
+fn Edge.leads_to(self, node: Str) -> Str? {
+  if node == @from { @to } else if @is_two_way and node == @to { @from } else { none }
+}
+
+// A path through a graph, which may use an edge more than once, as a round trip does. It crosses
+// `edges[i]` between `nodes[i]` and `nodes[i + 1]`.
+pub type Route { pub readonly nodes: List<Text>, pub readonly edges: List<Size> }
+  where edges.size > 0, nodes.size == edges.size + 1
+
+pub Route is Equal
+
+pub Route is Shown {
+  fn text(self) -> Text { @nodes.join(" > ") }
+}
+
+pub type RouteError =
+  | no_edges
+  | unknown_node(Text)
+  | unknown_edge(Int)
+  | not_joined(Text, Text)
+  | several_edges(Text, Text)
+  | edge_not_from(Size, Text)
+
+pub RouteError is Shown {
+  fn text(self) -> Text {
+    match self {
+      :no_edges => "a route needs at least one edge"
+      :unknown_node(node) => "the graph has no node {node}"
+      :unknown_edge(edge) => "the graph has no edge {edge}"
+      :not_joined(from, to) => "no edge leads from {from} to {to}"
+      :several_edges(from, to) => "several edges lead from {from} to {to}, so use route_along"
+      :edge_not_from(edge, node) => "edge {edge} can't be taken from {node}"
+    }
+  }
+}
+
+// An edge's number is its position in `edges`.
+pub type Graph {
+  pub readonly edges: List<Edge>,
+  nodes: Set<Text>,
+  edges_between: Map<(Text, Text), List<Size>>,
+}
+
+// Makes a graph whose nodes are the ones that these edges name.
+pub fn Graph.new(take edges: List<Edge>) -> Graph {
+  var nodes = Set<Text>(), edges_between = Map<(Text, Text), List<Size>>()
+  for number, edge in edges {
+    nodes.add(edge.from)
+    nodes.add(edge.to)
+    edges_between.get_or_insert((edge.from, edge.to), []).push(number)
+    if edge.is_two_way and edge.from != edge.to {
+      edges_between.get_or_insert((edge.to, edge.from), []).push(number)
+    }
+  }
+
+  Graph { edges, nodes, edges_between }
+}
+
+// Returns the number of the one edge that leads from `from` to `to`.
+pub fn Graph.edge(self, from: Str, to: Str) -> Size fails RouteError {
+  for node in [from, to] {
+    if not @nodes.has(node) { fail :unknown_node(node) }
+  }
+
+  joining = @edges_between.get((Text(from), Text(to))) else fail :not_joined(from, to)
+  [only] = joining else fail :several_edges(from, to)
+  only
+}
+
+// Returns the route that visits these nodes in order.
+pub fn Graph.route(self, nodes: [Text]) -> Route fails RouteError {
+  if nodes.size < 2 { fail :no_edges }
+  var edges = List<Size>()
+  for i in 1..nodes.size { edges.push(@edge(nodes[i - 1], nodes[i])) }
+  Route { nodes: copy nodes, edges }
+}
+
+// Returns the route that leaves `start` and crosses these edges in order. Unlike `route`, it can
+// choose among parallel edges.
+pub fn Graph.route_along(self, start: Str, edges: [Size]) -> Route fails RouteError {
+  if edges.is_empty() { fail :no_edges }
+  if not @nodes.has(start) { fail :unknown_node(start) }
+
+  var nodes: List<Text> = [start]
+  for i, number in edges {
+    edge = @edges.get(number) else fail :unknown_edge(number)
+    next = edge.leads_to(nodes[i]) else fail :edge_not_from(number, nodes[i])
+    nodes.push(next)
+  }
+
+  Route { nodes, edges: copy edges }
+}
+
+// Whether this is a route through this graph, which one that another graph made may not be.
+pub fn Graph.has_route(self, route: Route) -> Bool {
+  for i, number in route.edges {
+    edge = @edges.get(number) else return false
+    if edge.leads_to(route.nodes[i]) != route.nodes[i + 1] { return false }
+  }
+
+  true
+}
