@@ -3,9 +3,11 @@
 
 pub module
 
+import ./src/fraction
 import ./src/graph
 
 pub type Edge = graph.Edge
 pub type Graph = graph.Graph
 pub type Route = graph.Route
 pub type RouteError = graph.RouteError
+pub type Fraction = fraction.Fraction

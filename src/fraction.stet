@@ -1,0 +1,55 @@
+// Exact results. Totals are whole numbers, but the values that they imply may not be.
+
+import big { Integer }
+
+// A fraction in lowest terms, with a positive denominator, so `==` compares values.
+pub type Fraction { pub readonly numerator: Integer, pub readonly denominator: Integer }
+  claim @denominator.value() > 0
+
+pub Fraction is Equal
+
+pub fn Fraction.new(numerator: Integer, denominator: Integer) -> Fraction {
+  require not denominator.is_zero()
+  claim result.numerator.value() * denominator.value()
+    == numerator.value() * result.denominator.value()
+
+  common = gcd(numerator, denominator)
+  divisor = if common.negative == denominator.negative { common } else { common.neg() }
+  Fraction {
+    numerator: divide_exactly(numerator, divisor),
+    denominator: divide_exactly(denominator, divisor),
+  }
+}
+
+pub fn Fraction.of(numerator: Int, denominator: Int = 1) -> Fraction {
+  require denominator != 0
+
+  Fraction.new(Integer.from_int(numerator), Integer.from_int(denominator))
+}
+
+// Returns none unless this is a whole number that fits in an Int.
+pub fn Fraction.to_int(self) -> Int? {
+  if is_one(@denominator) { @numerator.to_int() } else { none }
+}
+
+// Returns the nearest F64, or none if that would be infinite.
+pub fn Fraction.to_float(self) -> F64? { @numerator.divide_to_float(@denominator) }
+
+pub Fraction is Shown {
+  fn text(self) -> Text {
+    if is_one(@denominator) { "{@numerator}" } else { "{@numerator}/{@denominator}" }
+  }
+}
+
+pub fn is_one(n: Integer) -> Bool { n.to_int() == 1 }
+
+// The greatest common divisor, which is never negative.
+pub fn gcd(a: Integer, b: Integer) -> Integer { a.magnitude.gcd(b.magnitude).to_integer() }
+
+pub fn divide_exactly(n: Integer, divisor: Integer) -> Integer {
+  claim result.value() * divisor.value() == n.value()
+
+  division = n.div_rem_truncated(divisor) else panic("the divisor isn't 0")
+  if not division.remainder.is_zero() { panic("the divisor is a factor") }
+  division.quotient
+}
