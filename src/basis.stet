@@ -1,0 +1,136 @@
+// Exact row reduction of routes, one at a time. A route is a vector that counts how often it
+// crosses each edge. Totals play no part here: which routes follow from which depends only on them.
+
+import big { Integer }
+import ./fraction { divide_exactly, gcd }
+import ./vector { Vector }
+
+// `edges` is the sum of the routes that were added, each multiplied by its entry in `sources`. No
+// other row has the edge `pivot`, and this row's entry for it is positive.
+type Row { pivot: Size, edges: Vector, sources: Vector }
+
+// The routes so far, in reduced row echelon form. An edge that isn't a pivot is called free.
+pub type Basis {
+  rows: List<Row>,
+  pivot_row: List<Size?>,    // For each edge, the row whose pivot it is.
+  holders: List<Set<Size>>,  // For each edge, the rows that have it.
+}
+
+// Says that `divisor` times some route is the sum of the added routes, each times its weight.
+pub data Expansion { weights: Vector, divisor: Integer }
+
+// The multiples of rows that match a route, times `scale`, on every pivot.
+type Match { scale: Integer, multiples: List<(Size, Integer)> }
+
+pub fn Basis.new(edge_count: Size) -> Basis {
+  Basis {
+    rows: [],
+    pivot_row: List.filled(edge_count, none),
+    holders: List.filled(edge_count, Set<Size>()),
+  }
+}
+
+// Whether this route is a combination of those that were added.
+pub fn Basis.spans(self, route: [Size]) -> Bool {
+  @remainder(route, @match_pivots(route)).is_zero()
+}
+
+// Writes a route as a combination of those that were added, if it is one. It uses only routes for
+// which `add` returned true. They're independent, so no fewer of them would do.
+pub fn Basis.expand(self, route: [Size]) -> Expansion? {
+  matched = @match_pivots(route)
+  if not @remainder(route, matched).is_zero() { return none }
+
+  var weights = @sources(matched)
+  common = weights.gcd_with(matched.scale)
+  weights.divide(common)
+  Expansion { weights, divisor: divide_exactly(matched.scale, common) }
+}
+
+// Adds a route, and returns true, unless it's a combination of the earlier ones. `source` is the
+// number that `expand` will call it by. Leaving that out saves work, if nothing will be expanded.
+pub fn Basis.add(edit self, route: [Size], source: Size? = none) -> ignorable Bool {
+  matched = @match_pivots(route)
+  edges = @remainder(route, matched)
+
+  // The pivot has to be removed from the other rows, so choose the edge that the fewest have.
+  pivot = edges.entries.keys().min_by(edge => @holders[edge].size) else return false
+
+  var sources = @sources(matched)
+  sources.multiply(Integer.from_int(-1))
+  if source is some(number) { sources.add(number, matched.scale) }
+
+  var row = Row { pivot, edges, sources }
+  row.normalize()
+  for holder in @holders[pivot].keys() { @eliminate(holder, row) }
+  for edge, _ in row.edges.entries { @holders[edge].add(@rows.size) }
+  @pivot_row[pivot] = @rows.size
+  @rows.push(row)
+  true
+}
+
+fn Basis.match_pivots(self, route: [Size]) -> Match {
+  counts = Vector.counting(route)
+  var scale = Integer.from_int(1)
+  for edge, _ in counts.entries {
+    if @pivot_row[edge] is some(row) { scale = lcm(scale, @rows[row].pivot_entry()) }
+  }
+
+  multiples = counts.entries.filter_map((edge, count) => {
+    row = try @pivot_row[edge]
+    (row, count.mul(divide_exactly(scale, @rows[row].pivot_entry())))
+  })
+
+  Match { scale, multiples }
+}
+
+// The part of the scaled route that the rows don't account for, which has only free edges.
+fn Basis.remainder(self, route: [Size], matched: Match) -> Vector {
+  var rest = Vector.zero()
+  for edge in route { rest.add(edge, matched.scale) }
+  for (row, factor) in matched.multiples { rest.add_multiple(@rows[row].edges, factor.neg()) }
+  rest
+}
+
+fn Basis.sources(self, matched: Match) -> Vector {
+  var sources = Vector.zero()
+  for (row, factor) in matched.multiples { sources.add_multiple(@rows[row].sources, factor) }
+  sources
+}
+
+// Removes the pivot of `new_row` from the row numbered `holder`.
+fn Basis.eliminate(edit self, holder: Size, new_row: Row) {
+  edit row = @rows[holder]
+  common = gcd(row.edges.entries[new_row.pivot], new_row.pivot_entry())
+  factor = divide_exactly(row.edges.entries[new_row.pivot], common).neg()
+  row.multiply(divide_exactly(new_row.pivot_entry(), common))
+  row.edges.add_multiple(new_row.edges, factor)
+  row.sources.add_multiple(new_row.sources, factor)
+  row.normalize()
+
+  for edge, _ in new_row.edges.entries {
+    if row.edges.entries.has(edge) {
+      @holders[edge].add(holder)
+    } else {
+      @holders[edge].swap_remove(holder)
+    }
+  }
+}
+
+fn Row.pivot_entry(self) -> read Integer { @edges.entries[@pivot] }
+
+fn Row.multiply(edit self, factor: Integer) {
+  @edges.multiply(factor)
+  @sources.multiply(factor)
+}
+
+// Makes the pivot's entry positive, and the numbers as small as they can be. Without this, their
+// length would grow with every row that's added.
+fn Row.normalize(edit self) {
+  common = @sources.gcd_with(@edges.gcd_with(@pivot_entry()))
+  divisor = if @pivot_entry().negative { common.neg() } else { common }
+  @edges.divide(divisor)
+  @sources.divide(divisor)
+}
+
+fn lcm(a: Integer, b: Integer) -> Integer { a.mul(divide_exactly(b, gcd(a, b))) }

@@ -1,0 +1,39 @@
+// Slow, plain versions of the spec's ideas, which the tests compare the package with. They call
+// none of its code.
+
+import big { Integer }
+
+// How many times a route crosses each edge.
+pub fn counts(route: [Size], edge_count: Size) -> List<Int> {
+  List.filled_by(edge_count, edge => route.count(crossed => crossed == edge))
+}
+
+// The rank of a matrix, by Bareiss's dense elimination.
+pub fn rank(matrix: [List<Int>]) -> Int {
+  var rows = matrix.map(row => row.map(n => Integer.from_int(n)))
+  var found = 0, previous = Integer.from_int(1)
+  for column in 0..(matrix.first()?.size else 0) {
+    at = rows.find_where(row => not row[column].is_zero()) else continue
+    top = rows.remove(at)
+    rows = rows.map(row => List.filled_by(row.size, i => {
+      crossed = row[i].mul(top[column]).sub(top[i].mul(row[column]))
+      (crossed.div_rem_floor(previous) else panic("a pivot isn't 0")).quotient
+    }))
+
+    previous = top[column]
+    found += 1
+  }
+
+  found
+}
+
+pub fn rank_of(routes: [List<Size>], edge_count: Size) -> Int {
+  rank(routes.map(route => counts(route, edge_count)))
+}
+
+// Whether the totals of `routes` settle the total of `route`.
+pub fn settles(routes: [List<Size>], route: [Size], edge_count: Size) -> Bool {
+  var extended = copy routes
+  extended.push(copy route)
+  rank_of(extended, edge_count) == rank_of(routes, edge_count)
+}
