@@ -3,6 +3,7 @@
 
 pub module
 
+import ./src/evidence
 import ./src/fraction
 import ./src/graph
 
@@ -11,3 +12,7 @@ pub type Graph = graph.Graph
 pub type Route = graph.Route
 pub type RouteError = graph.RouteError
 pub type Fraction = fraction.Fraction
+pub type Measurement = evidence.Measurement
+pub type Term = evidence.Term
+pub type Inference = evidence.Inference
+pub type Contradiction = evidence.Contradiction

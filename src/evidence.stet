@@ -1,0 +1,192 @@
+// The evidence that comes with an answer, and the checks of it. Row reduction only proposes
+// answers. These checks are proved to accept only true ones, so the reduction needn't be trusted.
+
+import big { Integer }
+import ./fraction { Fraction }
+import ./graph { Route }
+
+// The total can be in any unit. Choose one that's small enough to make it a whole number.
+pub data Measurement { route: Route, total: Int }
+
+// One measurement, by its number, taken `weight` times. A negative weight subtracts it.
+pub data Term { measurement: Size, weight: Integer }
+
+// The terms' routes add up to `divisor` times the route that was asked about. So their totals add
+// up to `divisor` times its `value`.
+pub data Inference { value: Fraction, terms: List<Term>, divisor: Integer }
+
+// The terms' routes cancel out, but their totals add up to `mismatch`, which isn't 0. So at least
+// one of these measurements is wrong.
+pub data Contradiction { terms: List<Term>, mismatch: Integer }
+
+// The numbers of the measurements that can't all be true.
+pub fn Contradiction.measurements(self) -> List<Size> { @terms.map(term => term.measurement) }
+
+pub Inference is Shown {
+  fn text(self) -> Text {
+    sum = formula(@terms)
+    if @divisor.to_int() == 1 { "{@value} = {sum}" } else { "{@value} = ({sum}) / {@divisor}" }
+  }
+}
+
+pub Contradiction is Shown {
+  fn text(self) -> Text { "{formula(@terms)} should be 0, but is {@mismatch}" }
+}
+
+// Writes terms as in "m0 - 2*m3".
+fn formula(terms: [Term]) -> Text {
+  var text = ""
+  for i, term in terms {
+    if i > 0 {
+      text.add(if term.weight.negative { " - " } else { " + " })
+    }
+
+    if i == 0 and term.weight.negative { text.add("-") }
+    if term.weight.magnitude.to_u64() != 1 { text.add("{term.weight.magnitude}*") }
+    text.add("m{term.measurement}")
+  }
+
+  text
+}
+
+// Any rational values for the edges, written over a common denominator.
+pub data Values { numerators: List<Integer>, denominator: Integer } where not denominator.is_zero()
+
+pub spec fn Values.at(self, edge: Int) -> Int {
+  if 0 <= edge < @numerators.size { @numerators[edge].value() } else { 0 }
+}
+
+// The total along some edges, times the denominator.
+pub spec fn Values.along(self, edges: [Size]) -> Int { edges.sum(edge => @at(edge)) }
+
+pub spec fn Values.fit(self, measurement: Measurement) -> Bool {
+  @along(measurement.route.edges) == measurement.total * @denominator.value()
+}
+
+// Whether these values give the totals of the measurements that `terms` names.
+pub spec fn Values.fit_terms(self, terms: [Term], measurements: [Measurement]) -> Bool {
+  every term in terms {
+    term.measurement < measurements.size and @fit(measurements[term.measurement])
+  }
+}
+
+// Every solution of the measurements that the inference names gives `edges` its value.
+pub spec fn Inference.is_forced(self, edges: [Size], measurements: [Measurement]) -> Bool {
+  every values: Values {
+    if values.fit_terms(@terms, measurements) {
+      values.along(edges) * @value.denominator.value()
+        == @value.numerator.value() * values.denominator.value()
+    }
+  }
+}
+
+// Every solution of all the measurements gives `edges` this total.
+pub spec fn all_solutions_agree(
+  measurements: [Measurement],
+  edges: [Size],
+  total: Fraction,
+) -> Bool {
+  every values: Values {
+    if (every measurement in measurements { values.fit(measurement) }) {
+      values.along(edges) * total.denominator.value()
+        == total.numerator.value() * values.denominator.value()
+    }
+  }
+}
+
+// The measurements that the contradiction names exist, and have no solution.
+pub spec fn Contradiction.is_real(self, measurements: [Measurement]) -> Bool {
+  (every term in @terms { term.measurement < measurements.size })
+    and every values: Values { not values.fit_terms(@terms, measurements) }
+}
+
+// An equation that's being added up: each edge's value times its count makes `total`.
+type Equation { counts: Map<Size, Integer>, total: Integer }
+
+spec fn weigh(counts: Map<Size, Integer>, values: Values) -> Int {
+  counts.entry_list().sum(entry => entry.value.value() * values.at(entry.key))
+}
+
+spec fn Equation.holds(self, values: Values) -> Bool {
+  weigh(@counts, values) == @total.value() * values.denominator.value()
+}
+
+fn add_edge(edit counts: Map<Size, Integer>, edge: Size, weight: Integer) {
+  claim every values: Values {
+    weigh(counts, values) == weigh(old counts, values) + weight.value() * values.at(edge)
+  }
+
+  counts[edge] = if counts.get(edge) is some(count) { count.add(weight) } else { weight }
+}
+
+fn add_edges(edit counts: Map<Size, Integer>, edges: [Size], weight: Integer) {
+  claim every values: Values {
+    weigh(counts, values) == weigh(old counts, values) + weight.value() * values.along(edges)
+  }
+
+  for at, edge in edges {
+    invariant every values: Values {
+      weigh(counts, values)
+        == weigh(old counts, values) + weight.value() * values.along(edges[..at])
+    }
+
+    add_edge(edit counts, edge, weight)
+  }
+}
+
+fn cancels_out(counts: Map<Size, Integer>) -> Bool {
+  claim if result {
+    every values: Values { weigh(counts, values) == 0 }
+  }
+
+  counts.all((_, count) => count.is_zero())
+}
+
+fn add_up(terms: [Term], measurements: [Measurement]) -> Equation {
+  require terms.all(term => term.measurement < measurements.size)
+  claim every values: Values {
+    if values.fit_terms(terms, measurements) { result.holds(values) }
+  }
+
+  var counts = Map<Size, Integer>(), total = Integer.from_int(0)
+  for term in terms {
+    invariant every values: Values {
+      if values.fit_terms(terms, measurements) {
+        weigh(counts, values) == total.value() * values.denominator.value()
+      }
+    }
+
+    measurement = measurements[term.measurement]
+    add_edges(edit counts, measurement.route.edges, term.weight)
+    total = total.add(term.weight.mul_int(measurement.total))
+  }
+
+  Equation { counts, total }
+}
+
+// Returns the total of `edges`, if the terms' routes add up to `divisor` times those edges.
+pub fn infer(
+  edges: [Size],
+  take terms: List<Term>,
+  take divisor: Integer,
+  measurements: [Measurement],
+) -> Inference? {
+  require not divisor.is_zero(), terms.all(term => term.measurement < measurements.size)
+  claim if result is some(inference) { inference.is_forced(edges, measurements) }
+  claim if result is some(inference) { all_solutions_agree(measurements, edges, inference.value) }
+
+  var sum = add_up(terms, measurements)
+  add_edges(edit sum.counts, edges, divisor.neg())
+  if not cancels_out(sum.counts) { return none }
+  Inference { value: Fraction.new(sum.total, divisor), terms, divisor }
+}
+
+// Returns a contradiction, if the terms' routes cancel out and their totals don't.
+pub fn refute(take terms: List<Term>, measurements: [Measurement]) -> Contradiction? {
+  require terms.all(term => term.measurement < measurements.size)
+  claim if result is some(contradiction) { contradiction.is_real(measurements) }
+
+  sum = add_up(terms, measurements)
+  if not cancels_out(sum.counts) or sum.total.is_zero() { return none }
+  Contradiction { terms, mismatch: sum.total }
+}
