@@ -6,6 +6,7 @@ pub module
 import ./src/evidence
 import ./src/fraction
 import ./src/graph
+import ./src/survey
 
 pub type Edge = graph.Edge
 pub type Graph = graph.Graph
@@ -16,3 +17,4 @@ pub type Measurement = evidence.Measurement
 pub type Term = evidence.Term
 pub type Inference = evidence.Inference
 pub type Contradiction = evidence.Contradiction
+pub type Survey = survey.Survey

@@ -37,3 +37,9 @@ pub fn settles(routes: [List<Size>], route: [Size], edge_count: Size) -> Bool {
   extended.push(copy route)
   rank_of(extended, edge_count) == rank_of(routes, edge_count)
 }
+
+// Whether some values of the edges give each of these routes its total.
+pub fn is_solvable(measured: [(List<Size>, Int)], edge_count: Size) -> Bool {
+  with_totals = measured.map(((route, total)) => counts(route, edge_count) + [total])
+  rank(with_totals) == rank_of(measured.map(it => it.0), edge_count)
+}

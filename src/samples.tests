@@ -1,0 +1,53 @@
+// Graphs and routes for tests.
+
+import random
+import ./graph { Edge, Graph, Route }
+
+// Reads a graph such as "A-B B>C", where - is a two-way edge and > is a one-way edge.
+pub fn graph_of(text: Str) -> Graph {
+  Graph.new(text.words().map(word => match word.cut('>') {
+    (from, some(to)) => Edge.one_way(from, to)
+    else => Edge.two_way(word.cut('-').0, word.cut('-').1 else panic("an edge has - or >"))
+  }))
+}
+
+// Reads a route such as "A B C".
+pub fn route_of(graph: Graph, text: Str) -> Route { graph.route(text.words().map(it => Text(it))) }
+
+// A small graph, which may have loops, parallel edges, one-way edges and separate parts.
+pub fn random_graph(edit rng: random.Rng) -> Graph {
+  node_count = 2 + rng.below(5)
+  one_way_chance = F64(rng.below(3)) / 2.0
+  Graph.new(List.filled_by(1 + rng.below(8), _ => Edge {
+    from: "n{rng.below(node_count)}",
+    to: "n{rng.below(node_count)}",
+    is_two_way: not rng.chance(one_way_chance),
+  }))
+}
+
+// The edges that can be taken from a node, and where each leads.
+pub fn exits(graph: Graph, node: Str) -> List<(Size, Text)> {
+  var found = List<(Size, Text)>()
+  for number, edge in graph.edges {
+    if edge.from == node {
+      found.push((number, edge.to))
+    } else if edge.is_two_way and edge.to == node {
+      found.push((number, edge.from))
+    }
+  }
+
+  found
+}
+
+// A route of up to six edges, which may turn back or go round in circles.
+pub fn random_route(graph: Graph, edit rng: random.Rng) -> Route {
+  start = graph.edges[rng.below(graph.edges.size)].from
+  var node = copy start, edges = List<Size>()
+  for _ in 0..=rng.below(6) {
+    (edge, next) = rng.choice(exits(graph, node)) else break
+    edges.push(edge)
+    node = next
+  }
+
+  graph.route_along(start, edges)
+}

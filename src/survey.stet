@@ -1,0 +1,88 @@
+// A graph, the totals that have been measured on it, and what follows from them.
+
+import ./basis { Basis }
+import ./evidence { Contradiction, Inference, Measurement, Term, all_solutions_agree }
+import ./fraction { Fraction }
+import ./graph { Graph, Route }
+
+// A measurement's number is its position in `measurements`. They never contradict each other.
+pub type Survey {
+  pub readonly graph: Graph,
+  pub readonly measurements: List<Measurement>,
+  basis: Basis,
+}
+
+pub fn Survey.new(take graph: Graph) -> Survey {
+  basis = Basis.new(graph.edges.size)
+  Survey { graph, measurements: [], basis }
+}
+
+// Records all these measurements, or fails with the first contradiction among them.
+pub fn Survey.of(take graph: Graph, measurements: [Measurement]) -> Survey fails Contradiction {
+  claim if succeeds { result.measurements == measurements }
+  claim if fails Contradiction(found) { found.is_real(measurements) }
+
+  var survey = Survey.new(graph)
+  for at, measurement in measurements {
+    invariant survey.measurements == measurements[..at]
+
+    // allow(slow-guard): checking a route takes less time than recording it.
+    survey.record(measurement.route, measurement.total)
+  }
+
+  survey
+}
+
+// Adds a measurement. If it contradicts the earlier ones, this changes nothing, and fails with a
+// set that can't all be true and has none to spare. The set ends with this measurement, under the
+// number that it would have had.
+pub fn Survey.record(edit self, route: Route, total: Int) fails Contradiction {
+  require @graph.has_route(route)
+  spec offered = old @measurements + [Measurement { route, total }]
+  claim @measurements == if succeeds { offered } else { old @measurements }
+  claim if fails Contradiction(found) { found.is_real(offered) }
+
+  number = @measurements.size
+  expected = @infer(route.edges)
+  @measurements.push(Measurement { route, total })
+  inference = expected else {
+    @basis.add(route.edges, number)
+    return
+  }
+
+  if inference.value == Fraction.of(total) { return }
+  terms = inference.terms + [Term { measurement: number, weight: inference.divisor.neg() }]
+  found = evidence.refute(terms, @measurements) else panic("the two totals differ")
+  _ = @measurements.pop()
+  fail found
+}
+
+// Returns an edge's value and the combination that proves it, or none if solutions differ on it.
+pub fn Survey.value(self, edge: Size) -> Inference? {
+  require edge < @graph.edges.size
+  claim if result is some(found) { all_solutions_agree(@measurements, [edge], found.value) }
+  claim if result is some(found) { found.is_forced([edge], @measurements) }
+
+  @infer([edge])
+}
+
+// Returns a route's total and the combination that proves it, or none if solutions differ on it.
+// The total may be known even if none of the route's edges is.
+pub fn Survey.predict(self, route: Route) -> Inference? {
+  require @graph.has_route(route)
+  claim if result is some(found) { all_solutions_agree(@measurements, route.edges, found.value) }
+  claim if result is some(found) { found.is_forced(route.edges, @measurements) }
+
+  @infer(route.edges)
+}
+
+fn Survey.infer(self, edges: [Size]) -> Inference? {
+  claim if result is some(found) { all_solutions_agree(@measurements, edges, found.value) }
+  claim if result is some(found) { found.is_forced(edges, @measurements) }
+
+  expansion = try @basis.expand(edges)
+  var terms = expansion.weights.entries.map((measurement, weight) => Term { measurement, weight })
+  terms.sort_by_int(term => term.measurement)
+  evidence.infer(edges, terms, expansion.divisor, @measurements)
+    else panic("an expansion adds up to its route")
+}

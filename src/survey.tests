@@ -1,0 +1,113 @@
+import random
+import ./model
+import ./samples { graph_of, random_graph, random_route, route_of }
+
+fn Survey.time(edit self, route: Str, total: Int) { @record(route_of(@graph, route), total) }
+
+fn Survey.routes(self) -> List<List<Size>> { @measurements.map(it => it.route.edges) }
+
+fn shown(inference: Inference?) -> Text { inference.map(it => "{it}") else "open" }
+
+test "an edge gets its value once the measurements pin it down" {
+  var survey = Survey.new(graph_of("A-X B-X C-X"))
+  survey.time("A X B", 4)
+  survey.time("B X C", 6)
+  expect survey.value(each(0..3)) is none
+
+  survey.time("C X A", 5)
+  expect shown(survey.value(0)) == "3/2 = (m0 - m1 + m2) / 2"
+  expect shown(survey.value(2)) == "7/2 = (-m0 + m1 + m2) / 2"
+}
+
+test "a route can be predicted though none of its edges is known" {
+  var survey = Survey.new(graph_of("A>X B>X X>C X>D"))
+  survey.time("A X C", 10)
+  survey.time("A X D", 14)
+  expect survey.predict(route_of(survey.graph, "B X D")) is none
+
+  survey.time("B X C", 7)
+  expect shown(survey.predict(route_of(survey.graph, "B X D"))) == "11 = -m0 + m1 + m2"
+  expect survey.value(each(0..4)) is none
+}
+
+test "a round trip counts a two-way edge twice, and one-way edges apart" {
+  var survey = Survey.new(graph_of("A-B C>D D>C"))
+  survey.time("A B A", 9)
+  survey.time("C D C", 9)
+  expect shown(survey.value(0)) == "9/2 = (m0) / 2"
+  expect survey.value(1) is none
+}
+
+test "a value may be negative, and a total of 0 pins nothing more" {
+  var survey = Survey.new(graph_of("A-B B-C C-D D-E"))
+  survey.time("A B", 5)
+  survey.time("A B C", 3)
+  survey.time("C D E", 0)
+  expect shown(survey.value(1)) == "-2 = -m0 + m1"
+  expect survey.value(2) is none
+}
+
+test "the largest totals don't overflow" {
+  var survey = Survey.new(graph_of("A-B B-C"))
+  survey.time("A B", Int.min_value())
+  survey.time("A B C", Int.max_value())
+  expect shown(survey.value(1)) == "18446744073709551615 = -m0 + m1"
+}
+
+test "a contradiction names only the measurements at odds, and changes nothing" {
+  var survey = Survey.new(graph_of("A-B B-C C-D"))
+  survey.time("A B", 2)
+  survey.time("C D", 9)
+  survey.time("B A", 2)
+  survey.time("B C", 3)
+  expect survey.time("A B C", 6) fails Contradiction(found)
+    and "{found}" == "m0 + m3 - m4 should be 0, but is -1"
+  expect survey.measurements.size == 4
+
+  wrong = Measurement { route: route_of(survey.graph, "D C"), total: 8 }
+  expect Survey.of(survey.graph, survey.measurements + [wrong]) fails Contradiction(other)
+    and other.measurements() == [1, 4]
+  expect Survey.of(survey.graph, survey.measurements).measurements == survey.measurements
+}
+
+test "a route is predicted exactly when it's settled, and gets its true total" (seed: Int) {
+  var rng = random.new(seed)
+  var survey = Survey.new(random_graph(edit rng))
+  edge_count = survey.graph.edges.size
+  delays = List.filled_by(edge_count, _ => rng.below(100))
+  for _ in 0..8 {
+    route = random_route(survey.graph, edit rng)
+    total = route.edges.sum(edge => delays[edge])
+    is_settled = model.settles(survey.routes(), route.edges, edge_count)
+    expect survey.predict(route)?.value == if is_settled { Fraction.of(total) } else { none }
+    survey.record(route, total)
+
+    for edge, delay in delays {
+      is_pinned = model.settles(survey.routes(), [edge], edge_count)
+      expect survey.value(edge)?.value == if is_pinned { Fraction.of(delay) } else { none }
+    }
+  }
+}
+
+test "what's accepted has a solution, and what's reported has none and none to spare" (seed: Int) {
+  var rng = random.new(seed)
+  var survey = Survey.new(random_graph(edit rng))
+  edge_count = survey.graph.edges.size
+  for _ in 0..10 {
+    route = random_route(survey.graph, edit rng)
+    total = rng.below(3)
+    offered = survey.measurements.map(it => (it.route.edges, it.total)) + [(route.edges, total)]
+    survey.record(route, total) catch found {
+      named = found.measurements().map(number => offered[number])
+      expect not model.is_solvable(named, edge_count)
+      for i in 0..named.size {
+        expect model.is_solvable(named[..i] + named[i + 1..], edge_count)
+      }
+
+      expect survey.measurements.size == offered.size - 1
+      continue
+    }
+
+    expect model.is_solvable(offered, edge_count)
+  }
+}
