@@ -18,3 +18,4 @@ pub type Term = evidence.Term
 pub type Inference = evidence.Inference
 pub type Contradiction = evidence.Contradiction
 pub type Survey = survey.Survey
+pub type Run = survey.Run

@@ -69,6 +69,26 @@ pub fn Basis.add(edit self, route: [Size], source: Size? = none) -> ignorable Bo
   true
 }
 
+// Returns an amount for each edge, such that every added route's amounts add up to 0. So adding
+// them to one solution gives another. The free edges' amounts are in proportion to `choose`.
+pub fn Basis.shift(self, choose: fn(Int) -> Int) -> List<Integer> {
+  var scale = Integer.from_int(1)
+  for row in @rows { scale = lcm(scale, row.pivot_entry()) }
+
+  chosen = List.filled_by(@pivot_row.size, edge => choose(edge))
+  var amounts = chosen.map(amount => scale.mul_int(amount))
+  for row in @rows {
+    var sum = Integer.from_int(0)
+    for edge, entry in row.edges.entries {
+      if edge != row.pivot { sum = sum.sub(entry.mul_int(chosen[edge])) }
+    }
+
+    amounts[row.pivot] = sum.mul(divide_exactly(scale, row.pivot_entry()))
+  }
+
+  amounts
+}
+
 fn Basis.match_pivots(self, route: [Size]) -> Match {
   counts = Vector.counting(route)
   var scale = Integer.from_int(1)

@@ -27,6 +27,13 @@ pub Route is Shown {
   fn text(self) -> Text { @nodes.join(" > ") }
 }
 
+// Returns the stretch from `nodes[from]` to `nodes[to]`.
+pub fn Route.between(self, from: Size, to: Size) -> Route {
+  require from < to <= @edges.size
+
+  Route { nodes: copy @nodes[from..to + 1], edges: copy @edges[from..to] }
+}
+
 pub type RouteError =
   | no_edges
   | unknown_node(Text)

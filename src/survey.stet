@@ -1,5 +1,7 @@
 // A graph, the totals that have been measured on it, and what follows from them.
 
+import big { Integer }
+import splitmix
 import ./basis { Basis }
 import ./evidence { Contradiction, Inference, Measurement, Term, all_solutions_agree }
 import ./fraction { Fraction }
@@ -11,6 +13,9 @@ pub type Survey {
   pub readonly measurements: List<Measurement>,
   basis: Basis,
 }
+
+// One edge, or several in a row, whose total is pinned down.
+pub data Run { route: Route, inference: Inference }
 
 pub fn Survey.new(take graph: Graph) -> Survey {
   basis = Basis.new(graph.edges.size)
@@ -74,6 +79,48 @@ pub fn Survey.predict(self, route: Route) -> Inference? {
   claim if result is some(found) { found.is_forced(route.edges, @measurements) }
 
   @infer(route.edges)
+}
+
+// Returns the finest pieces of the measured routes that are pinned down: every stretch that has a
+// known total and can't be cut into two that do. That includes each edge that has a value. A run is
+// listed once, in the order and direction in which it was first measured.
+pub fn Survey.runs(self) -> List<Run> {
+  claim every run in result {
+    all_solutions_agree(@measurements, run.route.edges, run.inference.value)
+      and run.inference.is_forced(run.route.edges, @measurements)
+  }
+
+  shift = @basis.shift(edge => Int(splitmix.mix(u64(edge + 1)) >> 1))
+  var runs = List<Run>(), seen = Set<List<Size>>()
+  for measurement in @measurements {
+    for (from, to) in @pinned_stretches(measurement.route.edges, shift) {
+      edges = measurement.route.edges[from..to]
+      if seen.has(edges.reversed()) or not seen.add(edges) { continue }
+      route = measurement.route.between(from, to)
+      inference = @infer(route.edges) else panic("the stretch is pinned down")
+      runs.push(Run { route, inference })
+    }
+  }
+
+  runs
+}
+
+// For each position along `edges`, finds the shortest pinned stretch that ends there, if any.
+//
+// A pinned stretch adds up to 0 in any shift, so its ends have the same running sum. In a scrambled
+// shift hardly any others do, which saves trying every pair of positions.
+fn Survey.pinned_stretches(self, edges: [Size], shift: [Integer]) -> List<(Size, Size)> {
+  var stretches = List<(Size, Size)>()
+  var sum = Integer.from_int(0), positions = Map<Integer, List<Size>>()
+  for at, edge in edges {
+    positions.get_or_insert(sum, []).push(at)
+    sum = sum.add(shift[edge])
+    starts = positions.get(sum) else continue
+    from = starts.last_where(start => @basis.spans(edges[start..at + 1])) else continue
+    stretches.push((from, at + 1))
+  }
+
+  stretches
 }
 
 fn Survey.infer(self, edges: [Size]) -> Inference? {

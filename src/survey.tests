@@ -111,3 +111,45 @@ test "what's accepted has a solution, and what's reported has none and none to s
     expect model.is_solvable(offered, edge_count)
   }
 }
+
+test "runs are the finest pieces that are pinned down" {
+  var survey = Survey.new(graph_of("A-B B-C C-D D-E E-F"))
+  expect survey.runs().is_empty()
+  survey.time("A B C D E F", 20)
+  survey.time("C B A", 5)
+  survey.time("D E", 4)
+  expect survey.runs().map(run => "{run.route}: {run.inference}")
+    == ["A > B > C: 5 = m1", "D > E: 4 = m2", "C > D > E > F: 15 = m0 - m1"]
+}
+
+fn either_way(edges: [Size]) -> List<Size> { min(copy edges, edges.reversed()) }
+
+test "runs agree with trying every stretch" (seed: Int) {
+  var rng = random.new(seed)
+  var survey = Survey.new(random_graph(edit rng))
+  edge_count = survey.graph.edges.size
+  delays = List.filled_by(edge_count, _ => rng.below(100))
+  for _ in 0..rng.below(6) {
+    route = random_route(survey.graph, edit rng)
+    survey.record(route, route.edges.sum(edge => delays[edge]))
+  }
+
+  var expected = Set<List<Size>>()
+  for route in survey.routes() {
+    for from in 0..route.size {
+      for to in from + 1..=route.size {
+        if not model.settles(survey.routes(), route[from..to], edge_count) { continue }
+        expected.add(either_way(route[from..to]))
+        break
+      }
+    }
+  }
+
+  runs = survey.runs()
+  expect Set.of(runs.map(run => either_way(run.route.edges))) == expected
+  expect runs.size == expected.size
+  for run in runs {
+    expect survey.graph.has_route(run.route)
+    expect run.inference.value == Fraction.of(run.route.edges.sum(edge => delays[edge]))
+  }
+}
