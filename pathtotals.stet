@@ -6,6 +6,7 @@ pub module
 import ./src/evidence
 import ./src/fraction
 import ./src/graph
+import ./src/permitted
 import ./src/survey
 
 pub type Edge = graph.Edge
@@ -19,3 +20,4 @@ pub type Inference = evidence.Inference
 pub type Contradiction = evidence.Contradiction
 pub type Survey = survey.Survey
 pub type Run = survey.Run
+pub type Permitted = permitted.Permitted

@@ -30,6 +30,12 @@ pub fn Basis.new(edge_count: Size) -> Basis {
   }
 }
 
+// Returns a copy that's quicker to add to, but can't be used to expand a route.
+pub fn Basis.without_sources(self) -> Basis {
+  rows = @rows.map(row => Row { pivot: row.pivot, edges: row.edges, sources: Vector.zero() })
+  Basis { rows, pivot_row: @pivot_row, holders: @holders }
+}
+
 // Whether this route is a combination of those that were added.
 pub fn Basis.spans(self, route: [Size]) -> Bool {
   @remainder(route, @match_pivots(route)).is_zero()
@@ -87,6 +93,12 @@ pub fn Basis.shift(self, choose: fn(Int) -> Int) -> List<Integer> {
   }
 
   amounts
+}
+
+// Returns a shift that changes this route's total, unless it's a combination of the added routes.
+pub fn Basis.shift_that_changes(self, route: [Size]) -> List<Integer>? {
+  free = try @remainder(route, @match_pivots(route)).entries.keys().first()
+  @shift(edge => if edge == free { 1 } else { 0 })
 }
 
 fn Basis.match_pivots(self, route: [Size]) -> Match {

@@ -190,3 +190,34 @@ pub fn refute(take terms: List<Term>, measurements: [Measurement]) -> Contradict
   if not cancels_out(sum.counts) or sum.total.is_zero() { return none }
   Contradiction { terms, mismatch: sum.total }
 }
+
+// The edges' values can be shifted so that no measured total changes, but the total of `edges`
+// does. So the measurements say nothing about that total, and measuring it would rule out some
+// solutions.
+pub spec fn is_new_information(edges: [Size], measurements: [Measurement]) -> Bool {
+  any shift: Values {
+    shift.along(edges) != 0
+      and every measurement in measurements { shift.along(measurement.route.edges) == 0 }
+  }
+}
+
+// Whether this shift changes the total of `edges`, and no measured total.
+pub fn shows_new_information(shift: Values, edges: [Size], measurements: [Measurement]) -> Bool {
+  claim if result { is_new_information(edges, measurements) }
+
+  not is_zero_along(shift, edges)
+    and measurements.all(measurement => is_zero_along(shift, measurement.route.edges))
+}
+
+fn is_zero_along(values: Values, edges: [Size]) -> Bool {
+  claim result == (values.along(edges) == 0)
+
+  var sum = Integer.from_int(0)
+  for at, edge in edges {
+    invariant sum.value() == values.along(edges[..at])
+
+    if not values.numerators[edge].is_zero() { sum = sum.add(values.numerators[edge]) }
+  }
+
+  sum.is_zero()
+}

@@ -3,9 +3,10 @@
 import big { Integer }
 import splitmix
 import ./basis { Basis }
-import ./evidence { Contradiction, Inference, Measurement, Term, all_solutions_agree }
+import ./evidence { Contradiction, Inference, Measurement, Term, Values, all_solutions_agree }
 import ./fraction { Fraction }
 import ./graph { Graph, Route }
+import ./permitted { Permitted }
 
 // A measurement's number is its position in `measurements`. They never contradict each other.
 pub type Survey {
@@ -103,6 +104,41 @@ pub fn Survey.runs(self) -> List<Run> {
   }
 
   runs
+}
+
+// Returns a permitted route whose total doesn't follow from the measurements, with the fewest edges
+// that any such route has. Returns none if there's nothing more to learn from the permitted routes.
+pub fn Survey.suggest(self, permitted: Permitted) -> Route? {
+  require permitted.is_for(@graph)
+  claim if result is some(route) {
+    permitted.routes.has(route) and evidence.is_new_information(route.edges, @measurements)
+  }
+
+  for route in permitted.routes {
+    numerators = @basis.shift_that_changes(route.edges) else continue
+    shift = Values { numerators, denominator: Integer.from_int(1) }
+    if not evidence.shows_new_information(shift, route.edges, @measurements) {
+      panic("a shift changes no measured total")
+    }
+
+    return route
+  }
+
+  none
+}
+
+// Returns all the routes that `suggest` would, if each were measured in turn. No fewer routes would
+// reveal all that the permitted ones can. Each adds information, in whatever order they're
+// measured.
+pub fn Survey.plan(self, permitted: Permitted) -> List<Route> {
+  require permitted.is_for(@graph)
+
+  var basis = @basis.without_sources(), routes = List<Route>()
+  for route in permitted.routes {
+    if basis.add(route.edges) { routes.push(route) }
+  }
+
+  routes
 }
 
 // For each position along `edges`, finds the shortest pinned stretch that ends there, if any.

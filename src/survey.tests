@@ -153,3 +153,37 @@ test "runs agree with trying every stretch" (seed: Int) {
     expect run.inference.value == Fraction.of(run.route.edges.sum(edge => delays[edge]))
   }
 }
+
+test "the shortest route that adds information is suggested, until none is left" {
+  var survey = Survey.new(graph_of("A-B B-C C-D"))
+  routes = ["A B C D", "A B C", "C D", "B A"].map(text => route_of(survey.graph, text))
+  permitted = Permitted.only(survey.graph, routes)
+  survey.time("A B", 1)
+  expect survey.plan(permitted).map(route => "{route}") == ["C > D", "A > B > C"]
+  expect survey.suggest(permitted) == routes[2]
+
+  survey.time("B C D", 5)
+  survey.time("C D", 2)
+  expect survey.suggest(permitted) is none and survey.plan(permitted).is_empty()
+  expect survey.suggest(Permitted.only(survey.graph, [])) is none
+  expect not permitted.is_for(graph_of("A-B B-C C-D D-A"))
+}
+
+test "suggestions follow the plan, and each settles something new" (seed: Int) {
+  var rng = random.new(seed)
+  var survey = Survey.new(random_graph(edit rng))
+  edge_count = survey.graph.edges.size
+  for _ in 0..rng.below(4) { survey.record(random_route(survey.graph, edit rng), 0) }
+  routes = List.filled_by(rng.below(10), _ => random_route(survey.graph, edit rng))
+  permitted = Permitted.only(survey.graph, routes)
+
+  for planned in survey.plan(permitted) {
+    useful = routes.filter(route => not model.settles(survey.routes(), route.edges, edge_count))
+    expect survey.suggest(permitted) == planned
+    expect useful.has(planned) and useful.all(route => route.edges.size >= planned.edges.size)
+    survey.record(planned, rng.below(100))
+  }
+
+  expect survey.suggest(permitted) is none
+  expect routes.all(route => model.settles(survey.routes(), route.edges, edge_count))
+}
