@@ -3,6 +3,7 @@
 
 pub module
 
+import ./src/endpoints
 import ./src/evidence
 import ./src/fraction
 import ./src/graph
@@ -21,3 +22,4 @@ pub type Contradiction = evidence.Contradiction
 pub type Survey = survey.Survey
 pub type Run = survey.Run
 pub type Permitted = permitted.Permitted
+pub type Endpoints = endpoints.Endpoints

@@ -58,7 +58,7 @@ pub RouteError is Shown {
 // An edge's number is its position in `edges`.
 pub type Graph {
   pub readonly edges: List<Edge>,
-  nodes: Set<Text>,
+  pub readonly nodes: Set<Text>,
   edges_between: Map<(Text, Text), List<Size>>,
 }
 

@@ -1,0 +1,49 @@
+// Where a measurement may start and end.
+
+import ./graph { Graph, RouteError }
+
+pub type Endpoints =
+  | any_two(List<Text>)  // From any of these nodes to any other.
+  // From the first of a pair to its second, which may be the same node.
+  | pairs(List<(Text, Text)>)
+
+// A route may go from any of `starts` to any of `ends`. Both hold the numbers of nodes.
+pub data Group { starts: List<Size>, ends: List<Size> }
+
+// Returns a few groups that together permit exactly what these endpoints do, since a search can
+// cover a whole group at once.
+internal fn Endpoints.groups(self, graph: Graph) -> List<Group> fails RouteError {
+  match self {
+    :any_two(names) => split_by_bits(Set.of(names.map(name => number_of(graph, name))).keys())
+    :pairs(pairs) => {
+      var ends_by_start = Map<Size, Set<Size>>()
+      for (from, to) in pairs {
+        ends_by_start.get_or_insert(number_of(graph, from), Set()).add(number_of(graph, to))
+      }
+
+      ends_by_start.map((start, ends) => Group { starts: [start], ends: ends.keys() })
+    }
+  }
+}
+
+// Any two positions in `nodes` differ in some bit. So splitting the list by each bit in turn puts
+// every pair on opposite sides, and never pairs a node with itself.
+fn split_by_bits(nodes: [Size]) -> List<Group> {
+  var groups = List<Group>(), bit = 1
+  while bit < nodes.size {
+    var zeros = List<Size>(), ones = List<Size>()
+    for position, node in nodes {
+      if position & bit == 0 { zeros.push(node) } else { ones.push(node) }
+    }
+
+    groups.push(Group { starts: zeros, ends: ones })
+    groups.push(Group { starts: ones, ends: zeros })
+    bit *= 2
+  }
+
+  groups
+}
+
+fn number_of(graph: Graph, node: Str) -> Size fails RouteError {
+  graph.nodes.position(node) else fail :unknown_node(node)
+}

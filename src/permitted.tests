@@ -1,0 +1,96 @@
+import random
+import ./model
+import ./samples { exits, graph_of, random_graph }
+
+fn listed(permitted: Permitted) -> List<Text> { permitted.routes.map(route => "{route}") }
+
+fn random_endpoints(graph: Graph, edit rng: random.Rng) -> Endpoints {
+  nodes = graph.nodes.keys()
+  if rng.chance(0.5) {
+    return :any_two(List.filled_by(rng.below(7), _ => nodes[rng.below(nodes.size)]))
+  }
+
+  :pairs(
+    List.filled_by(rng.below(4), _ => (nodes[rng.below(nodes.size)], nodes[rng.below(nodes.size)]))
+  )
+}
+
+fn joins(endpoints: Endpoints, route: Route) -> Bool {
+  (from, to) = (route.nodes[0], route.nodes[route.edges.size])
+  match endpoints {
+    :any_two(nodes) => from != to and nodes.has(from) and nodes.has(to)
+    :pairs(pairs) => pairs.any(pair => pair.0 == from and pair.1 == to)
+  }
+}
+
+fn has_no_u_turn(route: Route) -> Bool {
+  every i in 1..route.edges.size {
+    route.edges[i - 1] != route.edges[i] or route.nodes[i - 1] == route.nodes[i]
+  }
+}
+
+// Every route that passes `is_allowed` at each step, a length at a time, until there are `enough`.
+fn enumerate(graph: Graph, enough: Size, is_allowed: fn(Route) -> Bool) -> List<Route> {
+  var level = graph.nodes.keys()
+    .flat_map(node => exits(graph, node).map(exit => graph.route_along(node, [exit.0])))
+  var routes = List<Route>()
+  while routes.size < enough and not level.is_empty() {
+    level.retain(is_allowed)
+    routes.extend(level)
+    level = level.flat_map(route => exits(graph, route.nodes[route.edges.size])
+      .map(exit => { graph.route_along(route.nodes[0], route.edges + [exit.0]) }))
+  }
+
+  routes
+}
+
+// The kept routes are independent, and those up to each length settle all the others up to it.
+fn expect_stands_for(permitted: Permitted, routes: [Route]) {
+  edge_count = permitted.edges.size
+  expect model.rank_of(permitted.routes.map(it => it.edges), edge_count) == permitted.routes.size
+  expect permitted.routes.map(it => it.edges.size).is_sorted()
+  for length in Set.of(routes.map(route => route.edges.size)) {
+    kept = permitted.routes.filter(it => it.edges.size <= length).map(it => it.edges)
+    others = routes.filter(it => it.edges.size == length).map(it => it.edges)
+    rows = Set.of((kept + others).map(edges => model.counts(edges, edge_count)))
+    expect model.rank(rows.keys()) == kept.size
+  }
+}
+
+test "routes join different endpoints, and follow one-way edges" {
+  graph = graph_of("A-X B>X X>C X-D")
+  expect listed(Permitted.between(graph, :any_two(["A", "B", "C"]))).sorted()
+    == ["A > X > C", "B > X > A", "B > X > C"]
+  expect listed(Permitted.between(graph, :pairs([("B", "D"), ("C", "A")]))) == ["B > X > D"]
+  expect listed(Permitted.between(graph, :any_two(["A", "A"]))).is_empty()
+  expect Permitted.between(graph, :any_two(["A", "Z"])) fails :unknown_node("Z")
+  expect Permitted.between(graph, :pairs([("A", "Z")])) fails :unknown_node("Z")
+}
+
+test "a route may go round a cycle, and back to its start if that pair is listed" {
+  graph = graph_of("A-X X-B X>Y Y>X")
+  expect listed(Permitted.between(graph, :pairs([("A", "B")])))
+    == ["A > X > B", "A > X > Y > X > B"]
+  expect listed(Permitted.between(graph, :pairs([("A", "A")])))
+    == ["A > X > Y > X > A", "A > X > Y > X > Y > X > A"]
+}
+
+test "a busy node's turns are all accounted for" {
+  spokes = List.filled_by(12, i => "n{i}")
+  graph = graph_of(spokes.map(spoke => "hub-{spoke}").join(" "))
+  permitted = Permitted.between(graph, :any_two(spokes))
+  expect permitted.routes.size == 12 and permitted.routes.all(route => route.edges.size == 2)
+}
+
+test "the kept routes are permitted, and stand for all that make no U-turn" (seed: Int) {
+  var rng = random.new(seed)
+  graph = random_graph(edit rng)
+  endpoints = random_endpoints(graph, edit rng)
+  permitted = Permitted.between(graph, endpoints)
+  for route in permitted.routes {
+    expect graph.has_route(route) and joins(endpoints, route) and has_no_u_turn(route)
+  }
+
+  routes = enumerate(graph, 150, has_no_u_turn).filter(route => joins(endpoints, route))
+  expect_stands_for(permitted, routes)
+}

@@ -1,0 +1,97 @@
+// Finds a short list of routes that stands for all those that never make a U-turn.
+//
+// A turn is a way into a node and a way out of it. Its candidate is the shortest route that makes
+// that turn. Any route is the sum of its own turns' candidates, less the shortest route through
+// each of its arcs, which is a candidate too. None of those is longer than the route itself.
+
+import ./arcs { Arcs }
+import ./endpoints { Group }
+
+// The shortest way from a search's roots that ends with `arc`. With no arc, it's a root itself.
+data Way { arc: Size?, length: Size }
+
+// A breadth-first search over arcs. `ways` has all those into each node, shortest first.
+type Search { previous: List<Size?>, ways: List<List<Way>> }
+
+// `way_in` and `way_out` are the arcs of the turn. One is none if the route starts or ends there.
+type Candidate { group: Size, way_in: Size?, way_out: Size?, length: Int }
+
+// At a busy node, not every turn is needed. If neither of a turn's ways is among the three
+// shortest, then some of those, a and b, make no U-turn in (in, out) = (in, b) + (a, out) - (a, b).
+const ways_to_pair_with = 3
+
+// Calls `visit` with each candidate's first node and edges, shortest first.
+pub fn visit_candidates(arcs: Arcs, groups: [Group], visit: fn(Size, [Size])) {
+  backward_arcs = arcs.reversed()
+  forward = groups.map(group => search(arcs, group.starts))
+  backward = groups.map(group => search(backward_arcs, group.ends))
+
+  var candidates = List<Candidate>()
+  for group in 0..groups.size {
+    for node, ways_in in forward[group].ways {
+      add_turns(edit candidates, arcs, group, ways_in, backward[group].ways[node])
+    }
+  }
+
+  candidates.sort_by_int(candidate => candidate.length)
+  for candidate in candidates {
+    route = forward[candidate.group].trace(candidate.way_in).reversed()
+      + backward[candidate.group].trace(candidate.way_out)
+    visit(arcs.all[route[0]].from, route.map(arc => arcs.all[arc].edge))
+  }
+}
+
+fn search(arcs: Arcs, roots: [Size]) -> Search {
+  var previous = List<Size?>.filled(arcs.all.size, none)
+  var ways = List.filled(arcs.leaving.size, List<Way>())
+  var is_reached = List.filled(arcs.all.size, false), queue = Deque<(Size, Way)>()
+  for root in roots { queue.push_back((root, Way { arc: none, length: 0 })) }
+  while queue.pop_front() is some((node, way)) {
+    ways[node].push(way)
+
+    // The first way in can't take at most one arc, and the second can take that one.
+    if ways[node].size > 2 { continue }
+    for next in arcs.leaving[node] {
+      if is_reached[next] or (way.arc is some(last) and arcs.is_u_turn(last, next)) { continue }
+      is_reached[next] = true
+      previous[next] = way.arc
+      queue.push_back((arcs.all[next].to, Way { arc: next, length: way.length + 1 }))
+    }
+  }
+
+  Search { previous, ways }
+}
+
+// The arcs from `last` back to a root.
+fn Search.trace(self, last: Size?) -> List<Size> {
+  var route = List<Size>(), at = last
+  while at is some(arc) {
+    route.push(arc)
+    at = @previous[arc]
+  }
+
+  route
+}
+
+fn add_turns(
+  edit candidates: List<Candidate>,
+  arcs: Arcs,
+  group: Size,
+  ways_in: [Way],
+  ways_out: [Way],
+) {
+  for rank, way_in in ways_in {
+    partners = if rank < ways_to_pair_with {
+      ways_out
+    } else {
+      ways_out.first_items(ways_to_pair_with)
+    }
+
+    for way_out in partners {
+      length = way_in.length + way_out.length
+      is_u_turn = way_in.arc is some(a) and way_out.arc is some(b) and arcs.is_u_turn(a, b)
+      if length == 0 or is_u_turn { continue }
+      candidates.push(Candidate { group, way_in: way_in.arc, way_out: way_out.arc, length })
+    }
+  }
+}
