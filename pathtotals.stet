@@ -8,6 +8,7 @@ import ./src/evidence
 import ./src/fraction
 import ./src/graph
 import ./src/permitted
+import ./src/simple_paths
 import ./src/survey
 
 pub type Edge = graph.Edge
@@ -23,3 +24,4 @@ pub type Survey = survey.Survey
 pub type Run = survey.Run
 pub type Permitted = permitted.Permitted
 pub type Endpoints = endpoints.Endpoints
+pub type TooManyPaths = simple_paths.TooManyPaths

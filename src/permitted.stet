@@ -4,6 +4,7 @@ import ./arcs { Arcs }
 import ./basis { Basis }
 import ./endpoints { Endpoints }
 import ./graph { Edge, Graph, Route, RouteError }
+import ./simple_paths { TooManyPaths }
 import ./walks
 
 // There may be endlessly many permitted routes, so this keeps only a few, shortest first. Every
@@ -18,6 +19,22 @@ pub fn Permitted.between(graph: Graph, endpoints: Endpoints) -> Permitted fails 
   walks.visit_candidates(Arcs.of(graph), endpoints.groups(graph), (start, edges) => {
     if basis.add(edges) { kept.push(found_route(graph, start, edges)) }
   })
+
+  Permitted { routes: kept, edges: graph.edges }
+}
+
+// Permits every route between these endpoints that never revisits a node, except to end where it
+// began if that pair is listed. It has to list them all, so it suits graphs with few cycles, and
+// fails if that takes more than `max_steps`. The default allows a few seconds.
+pub fn Permitted.simple_paths_between(
+  graph: Graph,
+  endpoints: Endpoints,
+  max_steps: Size = 10_000_000,
+) -> Permitted fails RouteError | TooManyPaths {
+  var basis = Basis.new(graph.edges.size), kept = List<Route>()
+  for found in simple_paths.find_all(Arcs.of(graph), endpoints.groups(graph), max_steps) {
+    if basis.add(found.edges) { kept.push(found_route(graph, found.start, found.edges)) }
+  }
 
   Permitted { routes: kept, edges: graph.edges }
 }

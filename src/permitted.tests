@@ -94,3 +94,37 @@ test "the kept routes are permitted, and stand for all that make no U-turn" (see
   routes = enumerate(graph, 150, has_no_u_turn).filter(route => joins(endpoints, route))
   expect_stands_for(permitted, routes)
 }
+
+// Whether a route visits no node twice, except that it may end where it began.
+fn is_simple(route: Route) -> Bool {
+  size = route.edges.size
+  has_no_u_turn(route)
+    and Set.of(route.nodes[..size]).size == size
+    and Set.of(route.nodes[1..]).size == size
+}
+
+test "a simple path leaves a cycle alone, unless it starts and ends on it" {
+  graph = graph_of("A-X X-B X>Y Y>X")
+  expect listed(Permitted.simple_paths_between(graph, :any_two(["A", "B"]))) == ["A > X > B"]
+  expect listed(Permitted.simple_paths_between(graph, :pairs([("X", "X")]))) == ["X > Y > X"]
+  expect Permitted.simple_paths_between(graph, :any_two(["Z"])) fails RouteError.unknown_node("Z")
+}
+
+test "a search for simple paths that's cut short fails, and gives no partial answer" {
+  graph = graph_of("A-B A-C A-D B-C B-D C-D")
+  expect Permitted.simple_paths_between(graph, :any_two(["A", "B"]), 20) fails TooManyPaths {
+    max_steps: 20,
+  }
+
+  expect Permitted.simple_paths_between(graph, :any_two(["A", "B"]), 200).routes.size == 5
+}
+
+test "the kept simple paths are permitted, and stand for all the others" (seed: Int) {
+  var rng = random.new(seed)
+  graph = random_graph(edit rng)
+  endpoints = random_endpoints(graph, edit rng)
+  permitted = Permitted.simple_paths_between(graph, endpoints)
+  routes = enumerate(graph, 1_000_000, is_simple).filter(route => joins(endpoints, route))
+  expect permitted.routes.all(route => routes.has(route))
+  expect_stands_for(permitted, routes)
+}
