@@ -3,6 +3,7 @@
 
 pub module
 
+import ./src/blind_spots
 import ./src/endpoints
 import ./src/evidence
 import ./src/fraction
@@ -25,3 +26,4 @@ pub type Run = survey.Run
 pub type Permitted = permitted.Permitted
 pub type Endpoints = endpoints.Endpoints
 pub type TooManyPaths = simple_paths.TooManyPaths
+pub type BlindSpots = blind_spots.BlindSpots

@@ -3,6 +3,7 @@
 import big { Integer }
 import splitmix
 import ./basis { Basis }
+import ./blind_spots { BlindSpots }
 import ./evidence { Contradiction, Inference, Measurement, Term, Values, all_solutions_agree }
 import ./fraction { Fraction }
 import ./graph { Graph, Route }
@@ -139,6 +140,19 @@ pub fn Survey.plan(self, permitted: Permitted) -> List<Route> {
   }
 
   routes
+}
+
+// Says what would still be unknown if every permitted route were measured too.
+pub fn Survey.blind_spots(self, permitted: Permitted) -> BlindSpots {
+  require permitted.is_for(@graph)
+
+  var basis = @basis.without_sources(), routes = List<read Route>()
+  for measurement in @measurements { routes.push(measurement.route) }
+  for route in permitted.routes {
+    if basis.add(route.edges) { routes.push(route) }
+  }
+
+  blind_spots.find(routes, basis, @graph.edges.size)
 }
 
 // For each position along `edges`, finds the shortest pinned stretch that ends there, if any.

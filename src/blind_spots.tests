@@ -1,0 +1,49 @@
+import random
+import ./model
+import ./permitted { Permitted }
+import ./samples { graph_of, random_graph, random_route, route_of }
+import ./survey { Survey }
+
+test "edges in a row can't be told apart, unless a measurement ends between them" {
+  var survey = Survey.new(graph_of("A-M M-X X-B X-C X-Z"))
+  permitted = Permitted.between(survey.graph, :any_two(["A", "B", "C"]))
+  expect survey.blind_spots(permitted)
+    == BlindSpots { inseparable: [[0, 1]], never_crossed: [4], never_pinned: [0, 1, 4] }
+
+  survey.record(route_of(survey.graph, "A M"), 3)
+  expect survey.blind_spots(permitted)
+    == BlindSpots { inseparable: [], never_crossed: [4], never_pinned: [4] }
+}
+
+test "inseparable edges needn't be neighbors" {
+  survey = Survey.new(graph_of("A-X X-Y X-Y Y-B"))
+  permitted = Permitted.between(survey.graph, :any_two(["A", "B"]))
+  expect survey.blind_spots(permitted).inseparable == [[0, 3]]
+}
+
+test "edges that can be told apart may still never get values" {
+  survey = Survey.new(graph_of("A>X B>X X>C X>D"))
+  expect survey.blind_spots(Permitted.between(survey.graph, :any_two(["A", "B", "C", "D"])))
+    == BlindSpots { inseparable: [], never_crossed: [], never_pinned: [0, 1, 2, 3] }
+}
+
+test "blind spots agree with the ranks of all the routes" (seed: Int) {
+  var rng = random.new(seed)
+  var survey = Survey.new(random_graph(edit rng))
+  edge_count = survey.graph.edges.size
+  measured = List.filled_by(rng.below(3), _ => random_route(survey.graph, edit rng))
+  allowed = List.filled_by(rng.below(5), _ => random_route(survey.graph, edit rng))
+  for route in measured { survey.record(route, 0) }
+  spots = survey.blind_spots(Permitted.only(survey.graph, allowed))
+
+  routes = (measured + allowed).map(route => route.edges)
+  for a in 0..edge_count {
+    expect spots.never_crossed.has(a) == routes.all(route => not route.has(a))
+    expect spots.never_pinned.has(a) == not model.settles(routes, [a], edge_count)
+    for b in 0..a {
+      columns = [a, b].map(edge => routes.map(route => model.counts(route, edge_count)[edge]))
+      look_alike = model.rank(columns) == 1 and columns.all(column => column.sum() > 0)
+      expect spots.inseparable.any(group => group.has(a) and group.has(b)) == look_alike
+    }
+  }
+}
