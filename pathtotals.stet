@@ -4,6 +4,7 @@
 pub module
 
 import ./src/blind_spots
+import ./src/diagnosis
 import ./src/endpoints
 import ./src/evidence
 import ./src/fraction
@@ -27,3 +28,6 @@ pub type Permitted = permitted.Permitted
 pub type Endpoints = endpoints.Endpoints
 pub type TooManyPaths = simple_paths.TooManyPaths
 pub type BlindSpots = blind_spots.BlindSpots
+pub type Probe = diagnosis.Probe
+pub type Diagnosis = diagnosis.Diagnosis
+pub type ProbeConflict = diagnosis.ProbeConflict
