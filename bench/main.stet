@@ -1,0 +1,110 @@
+// Times each call on large networks, and checks the answers against the delays that were planted.
+// The argument is roughly the number of edges.
+
+import pathtotals { Diagnosis, Edge, Fraction, Graph, Measurement, Permitted, Probe, Survey }
+import random
+
+data Network { name: Text, edges: List<Edge>, endpoints: List<Text> }
+
+// Streets in a square, with an endpoint at about one crossing in fifty.
+fn grid(edge_count: Size, edit rng: random.Rng) -> Network {
+  side = (edge_count / 2).isqrt() + 1
+  var edges = List<Edge>()
+  for node in 0..side * side {
+    if node % side > 0 { edges.push(Edge.two_way("n{node - 1}", "n{node}")) }
+    if node >= side { edges.push(Edge.two_way("n{node - side}", "n{node}")) }
+  }
+
+  Network { name: "grid", edges, endpoints: some_nodes(side * side, edit rng) }
+}
+
+// Each new node joins two earlier ones, and favors those that are busy already, as routers do.
+fn mesh(edge_count: Size, is_two_way: Bool, edit rng: random.Rng) -> Network {
+  var edges: List<Edge> = [Edge.two_way("n0", "n1")]
+  node_count = edge_count / 2 + 2
+  for node in 2..node_count {
+    for is_outward in [true, false] {
+      near = edges[rng.below(edges.size)]
+      other = if rng.chance(0.5) { near.from } else { near.to }
+      (from, to) = if is_outward { ("n{node}", Text(other)) } else { (Text(other), "n{node}") }
+      edges.push(Edge { from, to, is_two_way })
+    }
+  }
+
+  name = if is_two_way { "mesh" } else { "one-way mesh" }
+  Network { name, edges, endpoints: some_nodes(node_count, edit rng) }
+}
+
+fn line(edge_count: Size) -> Network {
+  edges = List.filled_by(edge_count, i => Edge.two_way("n{i}", "n{i + 1}"))
+  Network { name: "line", edges, endpoints: ["n0", "n{edge_count / 3}", "n{edge_count}"] }
+}
+
+fn star(edge_count: Size) -> Network {
+  leaves = List.filled_by(edge_count, i => "n{i}")
+  Network { name: "star", edges: leaves.map(leaf => Edge.two_way("hub", leaf)), endpoints: leaves }
+}
+
+fn some_nodes(node_count: Size, edit rng: random.Rng) -> List<Text> {
+  List.filled_by(node_count / 50 + 3, _ => "n{rng.below(node_count)}")
+}
+
+fn lap(edit start: MonotonicTime, what: Str) {
+  now = Clock.monotonic()
+  Console.print("{(now - start).ms().with_commas().pad_start(8)} ms  {what}")
+  start = now
+}
+
+fn run(network: Network, edit rng: random.Rng) {
+  Console.print("{network.name}: {network.edges.size} edges, {network.endpoints.size} endpoints")
+  graph = Graph.new(network.edges)
+  delays = graph.edges.map(_ => rng.below(1_000_000))
+  var start = Clock.monotonic()
+
+  permitted = Permitted.between(graph, :any_two(network.endpoints))
+  lap(edit start, "Permitted.between")
+  plan = Survey.new(graph).plan(permitted)
+  lap(edit start, "plan: {plan.size} routes")
+
+  measurements =
+    plan.map(route => Measurement { route, total: route.edges.sum(edge => delays[edge]) })
+  survey = Survey.of(graph, measurements)
+  lap(edit start, "Survey.of")
+  if survey.suggest(permitted) is not none { panic("the plan left something to learn") }
+  lap(edit start, "suggest")
+
+  var pinned = 0
+  for edge, delay in delays {
+    inference = survey.value(edge) else continue
+    if inference.value != Fraction.of(delay) { panic("an edge has the wrong value") }
+    pinned += 1
+  }
+
+  lap(edit start, "value: {pinned} edges pinned")
+  runs = survey.runs()
+  lap(edit start, "runs: {runs.size}")
+  spots = survey.blind_spots(permitted)
+  if spots.never_pinned.size + pinned != delays.size { panic("an edge is unaccounted for") }
+  lap(edit start, "blind_spots: {spots.inseparable.size} groups")
+
+  diagnosis =
+    Diagnosis.of(graph, plan.map(route => Probe { route, passed: not route.edges.has(0) }))
+  if diagnosis.cleared.has(0) { panic("the faulty edge was cleared") }
+  lap(edit start, "Diagnosis.of")
+}
+
+fn main() -> u8 {
+  edge_count = Env.args().first()?.to_int() else 1_000
+  if edge_count < 3 {
+    Log.line("usage: bench [EDGES], with at least 3 edges")
+    return 2
+  }
+
+  var rng = random.new(1)
+  run(line(edge_count), edit rng)
+  run(star(edge_count), edit rng)
+  run(mesh(edge_count, true, edit rng), edit rng)
+  run(mesh(edge_count, false, edit rng), edit rng)
+  run(grid(edge_count, edit rng), edit rng)
+  0
+}
