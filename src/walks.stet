@@ -28,9 +28,7 @@ pub fn visit_candidates(arcs: Arcs, groups: [Group], visit: fn(Size, [Size])) {
 
   var candidates = List<Candidate>()
   for group in 0..groups.size {
-    for node, ways_in in forward[group].ways {
-      add_turns(edit candidates, arcs, group, ways_in, backward[group].ways[node])
-    }
+    add_turns(edit candidates, arcs, group, forward[group], backward[group])
   }
 
   candidates.sort_by_int(candidate => candidate.length)
@@ -77,21 +75,32 @@ fn add_turns(
   edit candidates: List<Candidate>,
   arcs: Arcs,
   group: Size,
-  ways_in: [Way],
-  ways_out: [Way],
+  forward: Search,
+  backward: Search,
 ) {
-  for rank, way_in in ways_in {
-    partners = if rank < ways_to_pair_with {
-      ways_out
-    } else {
-      ways_out.first_items(ways_to_pair_with)
-    }
+  for node, ways_in in forward.ways {
+    ways_out = backward.ways[node]
+    for rank, way_in in ways_in {
+      partners = if rank < ways_to_pair_with {
+        ways_out
+      } else {
+        ways_out.first_items(ways_to_pair_with)
+      }
 
-    for way_out in partners {
-      length = way_in.length + way_out.length
-      is_u_turn = way_in.arc is some(a) and way_out.arc is some(b) and arcs.is_u_turn(a, b)
-      if length == 0 or is_u_turn { continue }
-      candidates.push(Candidate { group, way_in: way_in.arc, way_out: way_out.arc, length })
+      for way_out in partners {
+        if not gives_new_route(arcs, forward, way_in, way_out) { continue }
+        length = way_in.length + way_out.length
+        candidates.push(Candidate { group, way_in: way_in.arc, way_out: way_out.arc, length })
+      }
     }
   }
+}
+
+fn gives_new_route(arcs: Arcs, forward: Search, way_in: Way, way_out: Way) -> Bool {
+  next = way_out.arc else return way_in.arc is not none
+
+  // If this is the search's own way to `next`, then the turn after it gives the same route. Keeping
+  // both would reduce a long route once for each of its edges.
+  if forward.previous[next] == way_in.arc { return false }
+  not (way_in.arc is some(last) and arcs.is_u_turn(last, next))
 }
