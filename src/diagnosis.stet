@@ -41,6 +41,7 @@ pub spec fn ProbeConflict.is_real(self, probes: [Probe]) -> Bool {
     }
 }
 
+// allow(slow-guard): this reads every route anyway.
 pub fn Diagnosis.of(graph: Graph, probes: [Probe]) -> Diagnosis fails ProbeConflict {
   require probes.all(probe => graph.has_route(probe.route))
   claim if succeeds {

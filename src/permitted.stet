@@ -25,7 +25,7 @@ pub fn Permitted.between(graph: Graph, endpoints: Endpoints) -> Permitted fails 
 
 // Permits every route between these endpoints that never revisits a node, except to end where it
 // began if that pair is listed. It has to list them all, so it suits graphs with few cycles, and
-// fails if that takes more than `max_steps`. The default allows a few seconds.
+// fails if that takes more than `max_steps`.
 pub fn Permitted.simple_paths_between(
   graph: Graph,
   endpoints: Endpoints,
@@ -40,6 +40,7 @@ pub fn Permitted.simple_paths_between(
 }
 
 // Permits just these routes, as when the network chooses the way and the user can't.
+// allow(slow-guard): checking a route takes less time than reducing it.
 pub fn Permitted.only(graph: Graph, routes: [Route]) -> Permitted {
   require routes.all(route => graph.has_route(route))
 

@@ -33,7 +33,6 @@ pub fn Survey.of(take graph: Graph, measurements: [Measurement]) -> Survey fails
   for at, measurement in measurements {
     invariant survey.measurements == measurements[..at]
 
-    // allow(slow-guard): checking a route takes less time than recording it.
     survey.record(measurement.route, measurement.total)
   }
 
@@ -43,6 +42,7 @@ pub fn Survey.of(take graph: Graph, measurements: [Measurement]) -> Survey fails
 // Adds a measurement. If it contradicts the earlier ones, this changes nothing, and fails with a
 // set that can't all be true and has none to spare. The set ends with this measurement, under the
 // number that it would have had.
+// allow(slow-guard): checking a route takes less time than reducing it.
 pub fn Survey.record(edit self, route: Route, total: Int) fails Contradiction {
   require @graph.has_route(route)
   spec offered = old @measurements + [Measurement { route, total }]
@@ -75,6 +75,7 @@ pub fn Survey.value(self, edge: Size) -> Inference? {
 
 // Returns a route's total and the combination that proves it, or none if solutions differ on it.
 // The total may be known even if none of the route's edges is.
+// allow(slow-guard): checking a route takes less time than reducing it.
 pub fn Survey.predict(self, route: Route) -> Inference? {
   require @graph.has_route(route)
   claim if result is some(found) { all_solutions_agree(@measurements, route.edges, found.value) }
@@ -109,6 +110,7 @@ pub fn Survey.runs(self) -> List<Run> {
 
 // Returns a permitted route whose total doesn't follow from the measurements, with the fewest edges
 // that any such route has. Returns none if there's nothing more to learn from the permitted routes.
+// allow(slow-guard): comparing the graphs takes less time than the search.
 pub fn Survey.suggest(self, permitted: Permitted) -> Route? {
   require permitted.is_for(@graph)
   claim if result is some(route) {
@@ -131,6 +133,7 @@ pub fn Survey.suggest(self, permitted: Permitted) -> Route? {
 // Returns all the routes that `suggest` would, if each were measured in turn. No fewer routes would
 // reveal all that the permitted ones can. Each adds information, in whatever order they're
 // measured.
+// allow(slow-guard): comparing the graphs takes less time than the search.
 pub fn Survey.plan(self, permitted: Permitted) -> List<Route> {
   require permitted.is_for(@graph)
 
@@ -143,6 +146,7 @@ pub fn Survey.plan(self, permitted: Permitted) -> List<Route> {
 }
 
 // Says what would still be unknown if every permitted route were measured too.
+// allow(slow-guard): comparing the graphs takes less time than the search.
 pub fn Survey.blind_spots(self, permitted: Permitted) -> BlindSpots {
   require permitted.is_for(@graph)
 
