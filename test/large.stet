@@ -96,7 +96,7 @@ fn run(network: Network, edit rng: random.Rng) {
 fn main() -> u8 {
   edge_count = Env.args().first()?.to_int() else 1_000
   if edge_count < 3 {
-    Log.line("usage: bench [EDGES], with at least 3 edges")
+    Log.line("usage: large [EDGES], with at least 3 edges")
     return 2
   }
 
