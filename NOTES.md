@@ -20,3 +20,18 @@
    all be true.
 4. Edges that I'm told can never be told apart can't be, by any measurement that I've made or permitted.
 5. A faulty edge is never cleared, and a sound edge is never called a culprit.
+
+## Other rules
+- A measurement that repeats what's known is accepted and gets a number. Combinations use only the
+  measurements that added information when they were recorded.
+- One contradiction is reported at a time: the first, in the order of recording.
+- Edges can't be told apart if every measured or permitted route crosses them together, in the same
+  proportion. They needn't be neighbors. Edges that no route crosses are listed separately.
+- A run is a stretch of a measured route that can't be cut into two pinned stretches. Runs may overlap.
+- A recorded route may start and end anywhere, and may turn back. `Permitted` limits only suggestions.
+- A permitted route may pass through other endpoints. It ends where it began only if `:pairs` lists
+  that node with itself.
+- A probe fails exactly when its route has a faulty edge, and any number of edges may be faulty. So an
+  edge stays a suspect even if a culprit already explains its route's failure.
+- It's the caller's mistake, and a panic, to pass a route, an edge number or a `Permitted` that doesn't
+  fit the survey's graph.

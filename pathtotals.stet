@@ -1,5 +1,6 @@
 // Infers the values of a graph's edges, such as their delays, from totals that were measured along
-// whole routes.
+// whole routes. Start with a Graph, and then make a Survey for totals, or a Diagnosis for
+// pass-or-fail measurements.
 
 pub module
 
@@ -17,17 +18,20 @@ pub type Edge = graph.Edge
 pub type Graph = graph.Graph
 pub type Route = graph.Route
 pub type RouteError = graph.RouteError
-pub type Fraction = fraction.Fraction
-pub type Measurement = evidence.Measurement
-pub type Term = evidence.Term
-pub type Inference = evidence.Inference
-pub type Contradiction = evidence.Contradiction
+
 pub type Survey = survey.Survey
+pub type Measurement = evidence.Measurement
+pub type Inference = evidence.Inference
+pub type Term = evidence.Term
+pub type Fraction = fraction.Fraction
 pub type Run = survey.Run
+pub type Contradiction = evidence.Contradiction
+
 pub type Permitted = permitted.Permitted
 pub type Endpoints = endpoints.Endpoints
 pub type TooManyPaths = simple_paths.TooManyPaths
 pub type BlindSpots = blind_spots.BlindSpots
+
 pub type Probe = diagnosis.Probe
 pub type Diagnosis = diagnosis.Diagnosis
 pub type ProbeConflict = diagnosis.ProbeConflict

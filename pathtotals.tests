@@ -1,0 +1,28 @@
+test "the README's example gives what it says" {
+  star = Graph.new([Edge.two_way("A", "X"), Edge.two_way("B", "X"), Edge.two_way("C", "X")])
+  var measured = Survey.new(star)
+  measured.record(star.route(["A", "X", "B"]), 4)
+  measured.record(star.route(["B", "X", "C"]), 6)
+
+  route =
+    measured.suggest(Permitted.between(star, :any_two(["A", "B", "C"]))) else panic("one is left")
+  expect "{route}" == "A > X > C"
+  measured.record(route, 5)
+  expect measured.value(star.edge("A", "X")).map(it => "{it}") == "3/2 = (m0 - m1 + m2) / 2"
+  expect measured.record(star.route(["C", "X", "B"]), 7) fails Contradiction(found)
+    and "{found}" == "m1 - m3 should be 0, but is -1"
+
+  probes = [
+    Probe { route: star.route(["A", "X", "B"]), passed: true },
+    Probe { route, passed: false },
+  ]
+  expect Diagnosis.of(star, probes).culprits == [2]
+}
+
+test "a graph with no edges has nothing to report" {
+  empty = Survey.new(Graph.new([]))
+  nothing = Permitted.between(empty.graph, :any_two([]))
+  expect empty.runs().is_empty() and empty.suggest(nothing) is none
+  expect empty.blind_spots(nothing)
+    == BlindSpots { inseparable: [], never_crossed: [], never_pinned: [] }
+}
