@@ -187,3 +187,21 @@ test "suggestions follow the plan, and each settles something new" (seed: Int) {
   expect survey.suggest(permitted) is none
   expect routes.all(route => model.settles(survey.routes(), route.edges, edge_count))
 }
+
+test "a combination adds up to its route, edge by edge" (seed: Int) {
+  var rng = random.new(seed)
+  var survey = Survey.new(random_graph(edit rng))
+  for _ in 0..8 { survey.record(random_route(survey.graph, edit rng), 0) }
+  route = random_route(survey.graph, edit rng)
+  inference = survey.predict(route) else return
+
+  for edge in 0..survey.graph.edges.size {
+    var sum = Integer.from_int(0)
+    for term in inference.terms {
+      times = survey.measurements[term.measurement].route.edges.count(it => it == edge)
+      sum = sum.add(term.weight.mul_int(times))
+    }
+
+    expect sum == inference.divisor.mul_int(route.edges.count(it => it == edge))
+  }
+}
