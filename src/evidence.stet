@@ -124,14 +124,7 @@ fn add_edges(edit counts: Map<Size, Integer>, edges: [Size], weight: Integer) {
     weigh(counts, values) == weigh(old counts, values) + weight.value() * values.along(edges)
   }
 
-  for at, edge in edges {
-    invariant every values: Values {
-      weigh(counts, values)
-        == weigh(old counts, values) + weight.value() * values.along(edges[..at])
-    }
-
-    add_edge(edit counts, edge, weight)
-  }
+  for edge in edges { add_edge(edit counts, edge, weight) }
 }
 
 fn cancels_out(counts: Map<Size, Integer>) -> Bool {
