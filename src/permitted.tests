@@ -119,6 +119,22 @@ test "a search for simple paths that's cut short fails, and gives no partial ans
   expect Permitted.simple_paths_between(graph, :any_two(["A", "B"]), 200).routes.size == 5
 }
 
+test "arcs that complete no route count as steps too" {
+  // Z can't be reached, so the search finds nothing. It tries 3 arcs at the end of each of 16
+  // paths.
+  graph = graph_of("A-B A-C A-D B-C B-D C-D Z>A")
+  endpoints = Endpoints.pairs([("A", "Z")])
+  expect Permitted.simple_paths_between(graph, endpoints, 47) fails TooManyPaths { max_steps: 47 }
+  expect Permitted.simple_paths_between(graph, endpoints, 48).routes.is_empty()
+}
+
+test "each edge of a path that's found counts as a step" {
+  graph = graph_of("A>B B>C C>D")
+  endpoints = Endpoints.pairs([("A", "D")])
+  expect Permitted.simple_paths_between(graph, endpoints, 5) fails TooManyPaths { max_steps: 5 }
+  expect Permitted.simple_paths_between(graph, endpoints, 6).routes.size == 1
+}
+
 test "the kept simple paths are permitted, and stand for all the others" (seed: Int) {
   var rng = random.new(seed)
   graph = random_graph(edit rng)
@@ -127,4 +143,10 @@ test "the kept simple paths are permitted, and stand for all the others" (seed: 
   routes = enumerate(graph, 1_000_000, is_simple).filter(route => joins(endpoints, route))
   expect permitted.routes.all(route => routes.has(route))
   expect_stands_for(permitted, routes)
+}
+
+test "permitted routes are only for a graph with the same edges, in the same order" {
+  permitted = Permitted.between(graph_of("A-B B-C"), :any_two(["A", "C"]))
+  expect permitted.is_for(graph_of("A-B B-C"))
+  expect not permitted.is_for(graph_of(each("A-B B-D", "A-B B>C", "B-C A-B", "A-B")))
 }

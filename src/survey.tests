@@ -1,4 +1,7 @@
 import random
+import sim
+import tasks
+import ./diagnosis { Diagnosis, Probe }
 import ./model
 import ./samples { graph_of, random_graph, random_route, route_of }
 
@@ -122,6 +125,16 @@ test "runs are the finest pieces that are pinned down" {
     == ["A > B > C: 5 = m1", "D > E: 4 = m2", "C > D > E > F: 15 = m0 - m1"]
 }
 
+// A scrambled shift almost never gives two positions the same running sum by chance, so this passes
+// one that gives them all the same.
+test "a stretch isn't taken as pinned just because a shift adds up to 0 along it" {
+  var survey = Survey.new(graph_of("A-B B-C C-D D-E"))
+  survey.time("A B C D E", 20)
+  survey.time("B C D", 5)
+  zeros = List.filled(4, Integer.from_int(0))
+  expect survey.pinned_stretches([0, 1, 2, 3], zeros) == [(1, 3), (0, 4)]
+}
+
 fn either_way(edges: [Size]) -> List<Size> { min(copy edges, edges.reversed()) }
 
 test "runs agree with trying every stretch" (seed: Int) {
@@ -204,4 +217,41 @@ test "a combination adds up to its route, edge by edge" (seed: Int) {
 
     expect sum == inference.divisor.mul_int(route.edges.count(it => it == edge))
   }
+}
+
+type Call = record | predict | value | suggest | plan | blind_spots | only | diagnose
+
+// Makes a call on the graph A-B B-C, with arguments that were made for `other`.
+fn panics(call: Call, other: Graph) -> Bool {
+  graph = graph_of("A-B B-C")
+  last = other.edges.size - 1
+  route = other.route_along(other.edges[last].from, [last])
+  permitted = Permitted.only(other, [route])
+  sim.allow_panics(1)
+  tasks.isolated(() => {
+    var survey = Survey.new(graph)
+    match call {
+      :record => survey.record(route, 1) catch _ {}
+      :predict => _ = survey.predict(route)
+      :value => _ = survey.value(last)
+      :suggest => _ = survey.suggest(permitted)
+      :plan => _ = survey.plan(permitted)
+      :blind_spots => _ = survey.blind_spots(permitted)
+      :only => _ = Permitted.only(graph, [route])
+      :diagnose => _ = Diagnosis.of(graph, [Probe { route, passed: true }]) catch _ { return }
+    }
+  }) catch _ {
+    return true
+  }
+
+  false
+}
+
+test "what was made for another graph is refused" {
+  call = each(Call.all)
+  expect not panics(call, graph_of("A-B B-C"))
+  expect panics(call, graph_of("A-B B-C C-D"))
+
+  // Here the edges' numbers all fit, so nothing else would notice.
+  expect panics(call, graph_of("A-B B-D")) == (call != :value)
 }
