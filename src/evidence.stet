@@ -100,11 +100,58 @@ pub spec fn Contradiction.is_real(self, measurements: [Measurement]) -> Bool {
     and every values: Values { not values.fit_terms(@terms, measurements) }
 }
 
+// How many times a route crosses an edge.
+pub spec fn crossings(edges: [Size], edge: Int) -> Int { edges.count(crossed => crossed == edge) }
+
+// How many times the term's route crosses an edge, times its weight.
+pub spec fn Term.crossings(self, measurements: [Measurement], edge: Int) -> Int {
+  measurement = measurements.get(@measurement) else return 0
+  @weight.value() * crossings(measurement.route.edges, edge)
+}
+
+// The term's measured total, times its weight.
+pub spec fn Term.total(self, measurements: [Measurement]) -> Int {
+  measurement = measurements.get(@measurement) else return 0
+  @weight.value() * measurement.total
+}
+
+pub spec fn weighted_crossings(terms: [Term], measurements: [Measurement], edge: Int) -> Int {
+  terms.sum(term => term.crossings(measurements, edge))
+}
+
+pub spec fn weighted_total(terms: [Term], measurements: [Measurement]) -> Int {
+  terms.sum(term => term.total(measurements))
+}
+
+// The sums that a caller would do by hand. The weighted routes make `divisor` times `edges`, edge
+// by edge, and the weighted totals make `divisor` times the value.
+pub spec fn Inference.adds_up(self, edges: [Size], measurements: [Measurement]) -> Bool {
+  @divisor.value() != 0
+    and (every term in @terms { term.measurement < measurements.size })
+    and (every edge: Size {
+      weighted_crossings(@terms, measurements, edge) == @divisor.value() * crossings(edges, edge)
+    })
+    and weighted_total(@terms, measurements) * @value.denominator.value()
+      == @divisor.value() * @value.numerator.value()
+}
+
+// The weighted routes cancel out, edge by edge, and the weighted totals make `mismatch`.
+pub spec fn Contradiction.adds_up(self, measurements: [Measurement]) -> Bool {
+  @mismatch.value() != 0
+    and (every term in @terms { term.measurement < measurements.size })
+    and (every edge: Size { weighted_crossings(@terms, measurements, edge) == 0 })
+    and weighted_total(@terms, measurements) == @mismatch.value()
+}
+
 // An equation that's being added up: each edge's value times its count makes `total`.
 type Equation { counts: Map<Size, Integer>, total: Integer }
 
 spec fn weigh(counts: Map<Size, Integer>, values: Values) -> Int {
   counts.entry_list().sum(entry => entry.value.value() * values.at(entry.key))
+}
+
+spec fn count_at(counts: Map<Size, Integer>, edge: Size) -> Int {
+  if counts.get(edge) is some(count) { count.value() } else { 0 }
 }
 
 spec fn Equation.holds(self, values: Values) -> Bool {
@@ -116,12 +163,21 @@ fn add_edge(edit counts: Map<Size, Integer>, edge: Size, weight: Integer) {
     weigh(counts, values) == weigh(old counts, values) + weight.value() * values.at(edge)
   }
 
+  claim every other: Size {
+    count_at(counts, other)
+      == count_at(old counts, other) + if other == edge { weight.value() } else { 0 }
+  }
+
   counts[edge] = if counts.get(edge) is some(count) { count.add(weight) } else { weight }
 }
 
 fn add_edges(edit counts: Map<Size, Integer>, edges: [Size], weight: Integer) {
   claim every values: Values {
     weigh(counts, values) == weigh(old counts, values) + weight.value() * values.along(edges)
+  }
+
+  claim every edge: Size {
+    count_at(counts, edge) == count_at(old counts, edge) + weight.value() * crossings(edges, edge)
   }
 
   for edge in edges { add_edge(edit counts, edge, weight) }
@@ -132,6 +188,10 @@ fn cancels_out(counts: Map<Size, Integer>) -> Bool {
     every values: Values { weigh(counts, values) == 0 }
   }
 
+  claim if result {
+    every edge: Size { count_at(counts, edge) == 0 }
+  }
+
   counts.all((_, count) => count.is_zero())
 }
 
@@ -140,6 +200,12 @@ fn add_up(terms: [Term], measurements: [Measurement]) -> Equation {
   claim every values: Values {
     if values.fit_terms(terms, measurements) { result.holds(values) }
   }
+
+  claim every edge: Size {
+    count_at(result.counts, edge) == weighted_crossings(terms, measurements, edge)
+  }
+
+  claim result.total.value() == weighted_total(terms, measurements)
 
   var counts = Map<Size, Integer>(), total = Integer.from_int(0)
   for term in terms {
@@ -167,6 +233,7 @@ pub fn infer(
   require not divisor.is_zero(), terms.all(term => term.measurement < measurements.size)
   claim if result is some(inference) { inference.is_forced(edges, measurements) }
   claim if result is some(inference) { all_solutions_agree(measurements, edges, inference.value) }
+  claim if result is some(inference) { inference.adds_up(edges, measurements) }
 
   var sum = add_up(terms, measurements)
   add_edges(edit sum.counts, edges, divisor.neg())
@@ -178,6 +245,7 @@ pub fn infer(
 pub fn refute(take terms: List<Term>, measurements: [Measurement]) -> Contradiction? {
   require terms.all(term => term.measurement < measurements.size)
   claim if result is some(contradiction) { contradiction.is_real(measurements) }
+  claim if result is some(contradiction) { contradiction.adds_up(measurements) }
 
   sum = add_up(terms, measurements)
   if not cancels_out(sum.counts) or sum.total.is_zero() { return none }

@@ -28,6 +28,7 @@ pub fn Survey.new(take graph: Graph) -> Survey {
 pub fn Survey.of(take graph: Graph, measurements: [Measurement]) -> Survey fails Contradiction {
   claim if succeeds { result.measurements == measurements }
   claim if fails Contradiction(found) { found.is_real(measurements) }
+  claim if fails Contradiction(found) { found.adds_up(measurements) }
 
   var survey = Survey.new(graph)
   for at, measurement in measurements {
@@ -48,6 +49,7 @@ pub fn Survey.record(edit self, route: Route, total: Int) fails Contradiction {
   spec offered = old @measurements + [Measurement { route, total }]
   claim @measurements == if succeeds { offered } else { old @measurements }
   claim if fails Contradiction(found) { found.is_real(offered) }
+  claim if fails Contradiction(found) { found.adds_up(offered) }
 
   number = @measurements.size
   expected = @infer(route.edges)
@@ -69,6 +71,7 @@ pub fn Survey.value(self, edge: Size) -> Inference? {
   require edge < @graph.edges.size
   claim if result is some(found) { all_solutions_agree(@measurements, [edge], found.value) }
   claim if result is some(found) { found.is_forced([edge], @measurements) }
+  claim if result is some(found) { found.adds_up([edge], @measurements) }
 
   @infer([edge])
 }
@@ -80,6 +83,7 @@ pub fn Survey.predict(self, route: Route) -> Inference? {
   require @graph.has_route(route)
   claim if result is some(found) { all_solutions_agree(@measurements, route.edges, found.value) }
   claim if result is some(found) { found.is_forced(route.edges, @measurements) }
+  claim if result is some(found) { found.adds_up(route.edges, @measurements) }
 
   @infer(route.edges)
 }
@@ -91,6 +95,7 @@ pub fn Survey.runs(self) -> List<Run> {
   claim every run in result {
     all_solutions_agree(@measurements, run.route.edges, run.inference.value)
       and run.inference.is_forced(run.route.edges, @measurements)
+      and run.inference.adds_up(run.route.edges, @measurements)
   }
 
   shift = @basis.shift(edge => Int(splitmix.mix(u64(edge + 1)) >> 1))
@@ -180,6 +185,7 @@ fn Survey.pinned_stretches(self, edges: [Size], shift: [Integer]) -> List<(Size,
 fn Survey.infer(self, edges: [Size]) -> Inference? {
   claim if result is some(found) { all_solutions_agree(@measurements, edges, found.value) }
   claim if result is some(found) { found.is_forced(edges, @measurements) }
+  claim if result is some(found) { found.adds_up(edges, @measurements) }
 
   expansion = try @basis.expand(edges)
   var terms = expansion.weights.entries.map((measurement, weight) => Term { measurement, weight })
