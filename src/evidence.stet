@@ -4,6 +4,7 @@
 import big { Integer }
 import ./fraction { Fraction }
 import ./graph { Route }
+import ./values { Values, crossings }
 
 // The total can be in any unit. Choose one that's small enough to make it a whole number.
 pub data Measurement { route: Route, total: Int }
@@ -49,33 +50,23 @@ fn formula(terms: [Term]) -> Text {
   text
 }
 
-// Any rational values for the edges, written over a common denominator.
-pub data Values { numerators: List<Integer>, denominator: Integer } where not denominator.is_zero()
-
-pub spec fn Values.at(self, edge: Int) -> Int {
-  if 0 <= edge < @numerators.size { @numerators[edge].value() } else { 0 }
-}
-
-// The total along some edges, times the denominator.
-pub spec fn Values.along(self, edges: [Size]) -> Int { edges.sum(edge => @at(edge)) }
-
-pub spec fn Values.fit(self, measurement: Measurement) -> Bool {
-  @along(measurement.route.edges) == measurement.total * @denominator.value()
+pub spec fn fit(values: Values, measurement: Measurement) -> Bool {
+  values.along(measurement.route.edges) == measurement.total * values.denominator
 }
 
 // Whether these values give the totals of the measurements that `terms` names.
-pub spec fn Values.fit_terms(self, terms: [Term], measurements: [Measurement]) -> Bool {
+pub spec fn fit_terms(values: Values, terms: [Term], measurements: [Measurement]) -> Bool {
   every term in terms {
-    term.measurement < measurements.size and @fit(measurements[term.measurement])
+    term.measurement < measurements.size and fit(values, measurements[term.measurement])
   }
 }
 
 // Every solution of the measurements that the inference names gives `edges` its value.
 pub spec fn Inference.is_forced(self, edges: [Size], measurements: [Measurement]) -> Bool {
   every values: Values {
-    if values.fit_terms(@terms, measurements) {
+    if fit_terms(values, @terms, measurements) {
       values.along(edges) * @value.denominator.value()
-        == @value.numerator.value() * values.denominator.value()
+        == @value.numerator.value() * values.denominator
     }
   }
 }
@@ -87,9 +78,9 @@ pub spec fn all_solutions_agree(
   total: Fraction,
 ) -> Bool {
   every values: Values {
-    if (every measurement in measurements { values.fit(measurement) }) {
+    if (every measurement in measurements { fit(values, measurement) }) {
       values.along(edges) * total.denominator.value()
-        == total.numerator.value() * values.denominator.value()
+        == total.numerator.value() * values.denominator
     }
   }
 }
@@ -97,11 +88,8 @@ pub spec fn all_solutions_agree(
 // The measurements that the contradiction names exist, and have no solution.
 pub spec fn Contradiction.is_real(self, measurements: [Measurement]) -> Bool {
   (every term in @terms { term.measurement < measurements.size })
-    and every values: Values { not values.fit_terms(@terms, measurements) }
+    and every values: Values { not fit_terms(values, @terms, measurements) }
 }
-
-// How many times a route crosses an edge.
-pub spec fn crossings(edges: [Size], edge: Int) -> Int { edges.count(crossed => crossed == edge) }
 
 // How many times the term's route crosses an edge, times its weight.
 pub spec fn Term.crossings(self, measurements: [Measurement], edge: Int) -> Int {
@@ -155,7 +143,7 @@ spec fn count_at(counts: Map<Size, Integer>, edge: Size) -> Int {
 }
 
 spec fn Equation.holds(self, values: Values) -> Bool {
-  weigh(@counts, values) == @total.value() * values.denominator.value()
+  weigh(@counts, values) == @total.value() * values.denominator
 }
 
 fn add_edge(edit counts: Map<Size, Integer>, edge: Size, weight: Integer) {
@@ -198,7 +186,7 @@ fn cancels_out(counts: Map<Size, Integer>) -> Bool {
 fn add_up(terms: [Term], measurements: [Measurement]) -> Equation {
   require terms.all(term => term.measurement < measurements.size)
   claim every values: Values {
-    if values.fit_terms(terms, measurements) { result.holds(values) }
+    if fit_terms(values, terms, measurements) { result.holds(values) }
   }
 
   claim every edge: Size {
@@ -210,8 +198,8 @@ fn add_up(terms: [Term], measurements: [Measurement]) -> Equation {
   var counts = Map<Size, Integer>(), total = Integer.from_int(0)
   for term in terms {
     invariant every values: Values {
-      if values.fit_terms(terms, measurements) {
-        weigh(counts, values) == total.value() * values.denominator.value()
+      if fit_terms(values, terms, measurements) {
+        weigh(counts, values) == total.value() * values.denominator
       }
     }
 
@@ -252,32 +240,40 @@ pub fn refute(take terms: List<Term>, measurements: [Measurement]) -> Contradict
   Contradiction { terms, mismatch: sum.total }
 }
 
+// Adding this shift to one solution of the measurements gives another.
+pub spec fn changes_no_total(shift: Values, measurements: [Measurement]) -> Bool {
+  every measurement in measurements { shift.along(measurement.route.edges) == 0 }
+}
+
 // The edges' values can be shifted so that no measured total changes, but the total of `edges`
 // does. So the measurements say nothing about that total, and measuring it would rule out some
 // solutions.
 pub spec fn is_new_information(edges: [Size], measurements: [Measurement]) -> Bool {
   any shift: Values {
-    shift.along(edges) != 0
-      and every measurement in measurements { shift.along(measurement.route.edges) == 0 }
+    shift.along(edges) != 0 and changes_no_total(shift, measurements)
   }
 }
 
 // Whether this shift changes the total of `edges`, and no measured total.
-pub fn shows_new_information(shift: Values, edges: [Size], measurements: [Measurement]) -> Bool {
+pub fn shows_new_information(shift: [Integer], edges: [Size], measurements: [Measurement]) -> Bool {
   claim if result { is_new_information(edges, measurements) }
 
   not is_zero_along(shift, edges)
     and measurements.all(measurement => is_zero_along(shift, measurement.route.edges))
 }
 
-fn is_zero_along(values: Values, edges: [Size]) -> Bool {
-  claim result == (values.along(edges) == 0)
+spec fn as_values(shift: [Integer]) -> Values {
+  Values { numerators: shift.map(amount => amount.value()) }
+}
+
+fn is_zero_along(shift: [Integer], edges: [Size]) -> Bool {
+  claim result == (as_values(shift).along(edges) == 0)
 
   var sum = Integer.from_int(0)
   for at, edge in edges {
-    invariant sum.value() == values.along(edges[..at])
+    invariant sum.value() == as_values(shift).along(edges[..at])
 
-    if not values.numerators[edge].is_zero() { sum = sum.add(values.numerators[edge]) }
+    if not shift[edge].is_zero() { sum = sum.add(shift[edge]) }
   }
 
   sum.is_zero()

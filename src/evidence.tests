@@ -35,11 +35,7 @@ test "a contradiction needs routes that cancel, and totals that don't" {
 }
 
 test "a shift shows new information only if it changes that route alone" {
-  shift = Values {
-    numerators: [1, -1, 1].map(n => Integer.from_int(n)),
-    denominator: Integer.from_int(1),
-  }
-
+  shift = [1, -1, 1].map(n => Integer.from_int(n))
   expect shows_new_information(shift, [2, 0], star()[..2])
   expect not shows_new_information(shift, [0, 1], star()[..2])
   expect not shows_new_information(shift, [0], star()[..3])

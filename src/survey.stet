@@ -4,7 +4,7 @@ import big { Integer }
 import splitmix
 import ./basis { Basis }
 import ./blind_spots { BlindSpots }
-import ./evidence { Contradiction, Inference, Measurement, Term, Values, all_solutions_agree }
+import ./evidence { Contradiction, Inference, Measurement, Term, all_solutions_agree }
 import ./fraction { Fraction }
 import ./graph { Graph, Route }
 import ./permitted { Permitted }
@@ -123,8 +123,7 @@ pub fn Survey.suggest(self, permitted: Permitted) -> Route? {
   }
 
   for route in permitted.routes {
-    numerators = @basis.shift_that_changes(route.edges) else continue
-    shift = Values { numerators, denominator: Integer.from_int(1) }
+    shift = @basis.shift_that_changes(route.edges) else continue
     if not evidence.shows_new_information(shift, route.edges, @measurements) {
       panic("a shift changes no measured total")
     }
