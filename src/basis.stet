@@ -3,6 +3,7 @@
 
 import big { Integer }
 import ./fraction { divide_exactly, gcd }
+import ./values { crossings }
 import ./vector { Vector }
 
 // `edges` is the sum of the routes that were added, each multiplied by its entry in `sources`. No
@@ -14,6 +15,33 @@ pub type Basis {
   rows: List<Row>,
   pivot_row: List<Size?>,    // For each edge, the row whose pivot it is.
   holders: List<Set<Size>>,  // For each edge, the rows that have it.
+}
+  claim is_reduced(@rows)
+  claim lists_pivots(@pivot_row, @rows)
+  claim lists_holders(@holders, @rows)
+
+// Each row has its own pivot, and no other row's.
+spec fn is_reduced(rows: [Row]) -> Bool {
+  every i, row in rows {
+    every j, other in rows { (row.edges.at(other.pivot) != 0) == (i == j) }
+  }
+}
+
+spec fn lists_pivots(pivot_row: [Size?], rows: [Row]) -> Bool {
+  (every number, row in rows {
+    row.pivot < pivot_row.size and pivot_row[row.pivot] == number
+  })
+    and every edge, listed in pivot_row {
+      if listed is some(number) { number < rows.size and rows[number].pivot == edge }
+    }
+}
+
+spec fn lists_holders(holders: [Set<Size>], rows: [Row]) -> Bool {
+  every number, row in rows {
+    every edge, listed in holders {
+      if row.edges.at(edge) != 0 { listed.has(number) }
+    }
+  }
 }
 
 // Says that `divisor` times some route is the sum of the added routes, each times its weight.
@@ -68,8 +96,8 @@ pub fn Basis.add(edit self, route: [Size], source: Size? = none) -> ignorable Bo
 
   var row = Row { pivot, edges, sources }
   row.normalize()
-  for holder in @holders[pivot].keys() { @eliminate(holder, row) }
-  for edge, _ in row.edges.entries { @holders[edge].add(@rows.size) }
+  clear_pivot(edit @rows, edit @holders, row)
+  update_holders(edit @holders, @rows.size, row.edges, row.edges)
   @pivot_row[pivot] = @rows.size
   @rows.push(row)
   true
@@ -101,23 +129,54 @@ pub fn Basis.shift_that_changes(self, route: [Size]) -> List<Integer>? {
   @shift(edge => if edge == free { 1 } else { 0 })
 }
 
+// The sum of these multiples of rows, at one edge.
+spec fn sum_at(rows: [Row], multiples: [(Size, Integer)], edge: Size) -> Int {
+  multiples.sum(((row, factor)) => if row < rows.size {
+    factor.value() * rows[row].edges.at(edge)
+  } else {
+    0
+  })
+}
+
+spec fn Basis.matches(self, route: [Size], matched: Match) -> Bool {
+  matched.scale.value() != 0 and every row in @rows {
+    sum_at(@rows, matched.multiples, row.pivot)
+      == matched.scale.value() * crossings(route, row.pivot)
+  }
+}
+
 fn Basis.match_pivots(self, route: [Size]) -> Match {
+  claim @matches(route, result)
+
   counts = Vector.counting(route)
   var scale = Integer.from_int(1)
   for edge, _ in counts.entries {
+    invariant scale.value() != 0
+
     if @pivot_row[edge] is some(row) { scale = lcm(scale, @rows[row].pivot_entry()) }
   }
 
-  multiples = counts.entries.filter_map((edge, count) => {
-    row = try @pivot_row[edge]
-    (row, count.mul(divide_exactly(scale, @rows[row].pivot_entry())))
-  })
+  var multiples = List<(Size, Integer)>()
+  for edge, count in counts.entries {
+    invariant every row in @rows {
+      sum_at(@rows, multiples, row.pivot)
+        == if _rest.has(row.pivot) { 0 } else { scale.value() * counts.at(row.pivot) }
+    }
+
+    row = @pivot_row[edge] else continue
+    multiples.push((row, count.mul(divide_exactly(scale, @rows[row].pivot_entry()))))
+  }
 
   Match { scale, multiples }
 }
 
 // The part of the scaled route that the rows don't account for, which has only free edges.
 fn Basis.remainder(self, route: [Size], matched: Match) -> Vector {
+  claim every edge: Size {
+    result.at(edge)
+      == matched.scale.value() * crossings(route, edge) - sum_at(@rows, matched.multiples, edge)
+  }
+
   var rest = Vector.zero()
   for edge in route { rest.add(edge, matched.scale) }
   for (row, factor) in matched.multiples { rest.add_multiple(@rows[row].edges, factor.neg()) }
@@ -130,23 +189,82 @@ fn Basis.sources(self, matched: Match) -> Vector {
   sources
 }
 
-// Removes the pivot of `new_row` from the row numbered `holder`.
-fn Basis.eliminate(edit self, holder: Size, new_row: Row) {
-  edit row = @rows[holder]
-  common = gcd(row.edges.entries[new_row.pivot], new_row.pivot_entry())
-  factor = divide_exactly(row.edges.entries[new_row.pivot], common).neg()
-  row.multiply(divide_exactly(new_row.pivot_entry(), common))
-  row.edges.add_multiple(new_row.edges, factor)
-  row.sources.add_multiple(new_row.sources, factor)
-  row.normalize()
+// Removes the pivot of `new_row` from all the rows.
+fn clear_pivot(edit rows: List<Row>, edit holders: List<Set<Size>>, new_row: Row) {
+  proved require lists_holders(holders, rows)
+  claim lists_holders(holders, rows) and holders.size == old holders.size
+  claim rows.size == old rows.size
+  claim every number, row in rows {
+    row.edges.at(new_row.pivot) == 0 and row.differs_by(new_row, (old rows)[number])
+  }
 
-  for edge, _ in new_row.edges.entries {
-    if row.edges.entries.has(edge) {
-      @holders[edge].add(holder)
-    } else {
-      @holders[edge].swap_remove(holder)
+  numbers = holders[new_row.pivot].keys()
+  for at, holder in numbers {
+    invariant lists_holders(holders, rows) and holders.size == old holders.size
+    invariant rows.size == old rows.size
+    invariant every number, row in rows { row.differs_by(new_row, (old rows)[number]) }
+    invariant every number, row in rows {
+      row.edges.at(new_row.pivot) == 0 or numbers[at..].has(number)
+    }
+
+    edit row = rows[holder]
+    row.eliminate(new_row)
+    update_holders(edit holders, holder, row.edges, new_row.edges)
+  }
+}
+
+// Notes which of the edges in `changed` the row numbered `holder` has now.
+fn update_holders(edit holders: List<Set<Size>>, holder: Size, edges: Vector, changed: Vector) {
+  claim holders.size == old holders.size
+  claim every edge, listed in holders {
+    every number: Size {
+      listed.has(number)
+        == if number == holder and changed.at(edge) != 0 {
+          edges.at(edge) != 0
+        } else {
+          (old holders)[edge].has(number)
+        }
     }
   }
+
+  for edge, _ in changed.entries {
+    invariant holders.size == old holders.size
+    invariant every other, listed in holders {
+      every number: Size {
+        listed.has(number)
+          == if number == holder and changed.entries.has(other) and not _rest.has(other) {
+            edges.at(other) != 0
+          } else {
+            (old holders)[other].has(number)
+          }
+      }
+    }
+
+    if edges.entries.has(edge) {
+      holders[edge].add(holder)
+    } else {
+      holders[edge].swap_remove(holder)
+    }
+  }
+}
+
+// What stays the same when `before` is scaled, and a multiple of `new_row` is added to it.
+spec fn Row.differs_by(self, new_row: Row, before: Row) -> Bool {
+  @pivot == before.pivot and every edge: Size {
+    if new_row.edges.at(edge) == 0 { (@edges.at(edge) == 0) == (before.edges.at(edge) == 0) }
+  }
+}
+
+// Removes the pivot of `new_row` from this row.
+fn Row.eliminate(edit self, new_row: Row) {
+  claim @edges.at(new_row.pivot) == 0 and @differs_by(new_row, old self)
+
+  common = gcd(@edges.entries[new_row.pivot], new_row.pivot_entry())
+  factor = divide_exactly(@edges.entries[new_row.pivot], common).neg()
+  @multiply(divide_exactly(new_row.pivot_entry(), common))
+  @edges.add_multiple(new_row.edges, factor)
+  @sources.add_multiple(new_row.sources, factor)
+  @normalize()
 }
 
 fn Row.pivot_entry(self) -> read Integer { @edges.entries[@pivot] }
@@ -159,10 +277,17 @@ fn Row.multiply(edit self, factor: Integer) {
 // Makes the pivot's entry positive, and the numbers as small as they can be. Without this, their
 // length would grow with every row that's added.
 fn Row.normalize(edit self) {
+  claim @pivot == old @pivot
+  claim every edge: Size { (@edges.at(edge) == 0) == ((old @edges).at(edge) == 0) }
+
   common = @sources.gcd_with(@edges.gcd_with(@pivot_entry()))
   divisor = if @pivot_entry().negative { common.neg() } else { common }
   @edges.divide(divisor)
   @sources.divide(divisor)
 }
 
-fn lcm(a: Integer, b: Integer) -> Integer { a.mul(divide_exactly(b, gcd(a, b))) }
+fn lcm(a: Integer, b: Integer) -> Integer {
+  claim if a.value() != 0 and b.value() != 0 { result.value() != 0 }
+
+  a.mul(divide_exactly(b, gcd(a, b)))
+}
