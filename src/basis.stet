@@ -1,10 +1,12 @@
 // Exact row reduction of routes, one at a time. A route is a vector that counts how often it
 // crosses each edge. Totals play no part here: which routes follow from which depends only on them.
 
+part proofs/basis
+
 import big { Integer }
 import ./fraction { divide_exactly, gcd }
-import ./values { crossings }
-import ./vector { Vector }
+import ./values { Values, crossings, mix, unit }
+import ./vector { Vector, dot_mix, dot_unit, dot_zero }
 
 // `edges` is the sum of the routes that were added, each multiplied by its entry in `sources`. No
 // other row has the edge `pivot`, and this row's entry for it is positive.
@@ -50,7 +52,21 @@ pub data Expansion { weights: Vector, divisor: Integer }
 // The multiples of rows that match a route, times `scale`, on every pivot.
 type Match { scale: Integer, multiples: List<(Size, Integer)> }
 
+// Whether this shift adds up to 0 along every route that was added. The claims of `new` and `add`
+// show that it means this, so callers needn't think about rows.
+pub spec fn Basis.allows(self, shift: Values) -> Bool {
+  opaque
+  every row in @rows { row.edges.dot(shift) == 0 }
+}
+
+// Whether this route's total can change while those of the added routes stay the same.
+pub spec fn Basis.leaves_open(self, route: [Size]) -> Bool {
+  any shift: Values { @allows(shift) and shift.along(route) != 0 }
+}
+
 pub fn Basis.new(edge_count: Size) -> Basis {
+  claim every shift: Values { result.allows(shift) }
+
   Basis {
     rows: [],
     pivot_row: List.filled(edge_count, none),
@@ -60,18 +76,24 @@ pub fn Basis.new(edge_count: Size) -> Basis {
 
 // Returns a copy that's quicker to add to, but can't be used to expand a route.
 pub fn Basis.without_sources(self) -> Basis {
+  claim every shift: Values { result.allows(shift) == @allows(shift) }
+
   rows = @rows.map(row => Row { pivot: row.pivot, edges: row.edges, sources: Vector.zero() })
   Basis { rows, pivot_row: @pivot_row, holders: @holders }
 }
 
 // Whether this route is a combination of those that were added.
 pub fn Basis.spans(self, route: [Size]) -> Bool {
+  claim result == not @leaves_open(route)
+
   @remainder(route, @match_pivots(route)).is_zero()
 }
 
 // Writes a route as a combination of those that were added, if it is one. It uses only routes for
 // which `add` returned true. They're independent, so no fewer of them would do.
 pub fn Basis.expand(self, route: [Size]) -> Expansion? {
+  claim (result is none) == @leaves_open(route)
+
   matched = @match_pivots(route)
   if not @remainder(route, matched).is_zero() { return none }
 
@@ -84,6 +106,11 @@ pub fn Basis.expand(self, route: [Size]) -> Expansion? {
 // Adds a route, and returns true, unless it's a combination of the earlier ones. `source` is the
 // number that `expand` will call it by. Leaving that out saves work, if nothing will be expanded.
 pub fn Basis.add(edit self, route: [Size], source: Size? = none) -> ignorable Bool {
+  claim result == (old self).leaves_open(route)
+  claim every shift: Values {
+    @allows(shift) == ((old self).allows(shift) and shift.along(route) == 0)
+  }
+
   matched = @match_pivots(route)
   edges = @remainder(route, matched)
 
@@ -125,6 +152,8 @@ pub fn Basis.shift(self, choose: fn(Int) -> Int) -> List<Integer> {
 
 // Returns a shift that changes this route's total, unless it's a combination of the added routes.
 pub fn Basis.shift_that_changes(self, route: [Size]) -> List<Integer>? {
+  claim (result is not none) == @leaves_open(route)
+
   free = try @remainder(route, @match_pivots(route)).entries.keys().first()
   @shift(edge => if edge == free { 1 } else { 0 })
 }
@@ -172,14 +201,38 @@ fn Basis.match_pivots(self, route: [Size]) -> Match {
 
 // The part of the scaled route that the rows don't account for, which has only free edges.
 fn Basis.remainder(self, route: [Size], matched: Match) -> Vector {
-  claim every edge: Size {
-    result.at(edge)
-      == matched.scale.value() * crossings(route, edge) - sum_at(@rows, matched.multiples, edge)
+  proved require @matches(route, matched)
+  claim every row in @rows { result.at(row.pivot) == 0 }
+  claim every shift: Values {
+    if @allows(shift) {
+      result.dot(shift) == matched.scale.value() * shift.along(route)
+    }
   }
 
+  claim result.is_zero() == not @leaves_open(route)
+
+  spec scale = matched.scale.value()
   var rest = Vector.zero()
-  for edge in route { rest.add(edge, matched.scale) }
-  for (row, factor) in matched.multiples { rest.add_multiple(@rows[row].edges, factor.neg()) }
+  for at, edge in route {
+    invariant every other: Size { rest.at(other) == scale * crossings(route[..at], other) }
+    invariant every shift: Values { rest.dot(shift) == scale * shift.along(route[..at]) }
+
+    rest.add(edge, matched.scale)
+  }
+
+  for at, (row, factor) in matched.multiples {
+    invariant every edge: Size {
+      rest.at(edge) == scale * crossings(route, edge) - sum_at(@rows, matched.multiples[..at], edge)
+    }
+
+    invariant every shift: Values {
+      if @allows(shift) { rest.dot(shift) == scale * shift.along(route) }
+    }
+
+    rest.add_multiple(@rows[row].edges, factor.neg())
+  }
+
+  proof zero_unless_open(self, rest, route, scale)
   rest
 }
 
@@ -250,9 +303,15 @@ fn update_holders(edit holders: List<Set<Size>>, holder: Size, edges: Vector, ch
 
 // What stays the same when `before` is scaled, and a multiple of `new_row` is added to it.
 spec fn Row.differs_by(self, new_row: Row, before: Row) -> Bool {
-  @pivot == before.pivot and every edge: Size {
-    if new_row.edges.at(edge) == 0 { (@edges.at(edge) == 0) == (before.edges.at(edge) == 0) }
-  }
+  @pivot == before.pivot
+    and (every edge: Size {
+      if new_row.edges.at(edge) == 0 { (@edges.at(edge) == 0) == (before.edges.at(edge) == 0) }
+    })
+    and every shift: Values {
+      if new_row.edges.dot(shift) == 0 {
+        (@edges.dot(shift) == 0) == (before.edges.dot(shift) == 0)
+      }
+    }
 }
 
 // Removes the pivot of `new_row` from this row.
@@ -279,6 +338,7 @@ fn Row.multiply(edit self, factor: Integer) {
 fn Row.normalize(edit self) {
   claim @pivot == old @pivot
   claim every edge: Size { (@edges.at(edge) == 0) == ((old @edges).at(edge) == 0) }
+  claim every shift: Values { (@edges.dot(shift) == 0) == ((old @edges).dot(shift) == 0) }
 
   common = @sources.gcd_with(@edges.gcd_with(@pivot_entry()))
   divisor = if @pivot_entry().negative { common.neg() } else { common }

@@ -29,7 +29,12 @@ spec fn Vector.dot_below(self, values: Values, end: Int) -> Int {
   }
 }
 
-pub fn Vector.zero() -> Vector { Vector {} }
+pub fn Vector.zero() -> Vector {
+  claim result.is_zero()
+  claim every values: Values { result.dot(values) == 0 } by { dot_zero(result, values) }
+
+  Vector {}
+}
 
 // Returns how many times each position is listed.
 pub fn Vector.counting(positions: [Size]) -> Vector {

@@ -106,3 +106,10 @@ proof fn dot_below_mix(vector: Vector, x: Int, a: Values, y: Int, b: Values, end
 
   if end > 0 { dot_below_mix(vector, x, a, y, b, end - 1) }
 }
+
+pub proof fn dot_zero(vector: Vector, values: Values) {
+  require vector.is_zero()
+  claim vector.dot(values) == 0
+
+  dot_of_sum(1, vector, 0, vector, 0, vector, values)
+}
