@@ -1,10 +1,12 @@
 // The evidence that comes with an answer, and the checks of it. Row reduction only proposes
 // answers. These checks are proved to accept only true ones, so the reduction needn't be trusted.
 
+part proofs/evidence
+
 import big { Integer }
 import ./fraction { Fraction }
 import ./graph { Route }
-import ./values { Values, crossings }
+import ./values { Values, along_mix, crossings, mix }
 
 // The total can be in any unit. Choose one that's small enough to make it a whole number.
 pub data Measurement { route: Route, total: Int }
@@ -54,6 +56,26 @@ pub spec fn fit(values: Values, measurement: Measurement) -> Bool {
   values.along(measurement.route.edges) == measurement.total * values.denominator
 }
 
+pub spec fn solves(values: Values, measurements: [Measurement]) -> Bool {
+  every measurement in measurements { fit(values, measurement) }
+}
+
+// The measurements can all be true.
+pub spec fn has_solution(measurements: [Measurement]) -> Bool {
+  any values: Values { solves(values, measurements) }
+}
+
+// Two solutions of the measurements give `edges` different totals.
+pub spec fn solutions_differ(measurements: [Measurement], edges: [Size]) -> Bool {
+  any a: Values {
+    any b: Values {
+      solves(a, measurements)
+        and solves(b, measurements)
+        and a.along(edges) * b.denominator != b.along(edges) * a.denominator
+    }
+  }
+}
+
 // Whether these values give the totals of the measurements that `terms` names.
 pub spec fn fit_terms(values: Values, terms: [Term], measurements: [Measurement]) -> Bool {
   every term in terms {
@@ -78,7 +100,7 @@ pub spec fn all_solutions_agree(
   total: Fraction,
 ) -> Bool {
   every values: Values {
-    if (every measurement in measurements { fit(values, measurement) }) {
+    if solves(values, measurements) {
       values.along(edges) * total.denominator.value()
         == total.numerator.value() * values.denominator
     }

@@ -4,28 +4,43 @@ import big { Integer }
 import splitmix
 import ./basis { Basis }
 import ./blind_spots { BlindSpots }
-import ./evidence { Contradiction, Inference, Measurement, Term, all_solutions_agree }
+import ./evidence {
+  Contradiction, Inference, Measurement, Term, all_solutions_agree, changes_no_total, has_solution,
+  is_new_information, solutions_differ, solves,
+}
 import ./fraction { Fraction }
 import ./graph { Graph, Route }
 import ./permitted { Permitted }
+import ./values { Values }
 
-// A measurement's number is its position in `measurements`. They never contradict each other.
+// A measurement's number is its position in `measurements`.
 pub type Survey {
   pub readonly graph: Graph,
   pub readonly measurements: List<Measurement>,
   basis: Basis,
 }
+  // The measurements never contradict each other.
+  claim has_solution(@measurements)
+
+  // The basis stands for just the measured routes.
+  claim every shift: Values {
+    @basis.allows(shift) == changes_no_total(shift, @measurements)
+  }
 
 // One edge, or several in a row, whose total is pinned down.
 pub data Run { route: Route, inference: Inference }
 
 pub fn Survey.new(take graph: Graph) -> Survey {
+  claim result.measurements.is_empty()
+
   basis = Basis.new(graph.edges.size)
+  prove solves(Values { numerators: [] }, [])
   Survey { graph, measurements: [], basis }
 }
 
 // Records all these measurements, or fails with the first contradiction among them.
 pub fn Survey.of(take graph: Graph, measurements: [Measurement]) -> Survey fails Contradiction {
+  claim succeeds == has_solution(measurements)
   claim if succeeds { result.measurements == measurements }
   claim if fails Contradiction(found) { found.is_real(measurements) }
   claim if fails Contradiction(found) { found.adds_up(measurements) }
@@ -47,6 +62,7 @@ pub fn Survey.of(take graph: Graph, measurements: [Measurement]) -> Survey fails
 pub fn Survey.record(edit self, route: Route, total: Int) fails Contradiction {
   require @graph.has_route(route)
   spec offered = old @measurements + [Measurement { route, total }]
+  claim succeeds == has_solution(offered)
   claim @measurements == if succeeds { offered } else { old @measurements }
   claim if fails Contradiction(found) { found.is_real(offered) }
   claim if fails Contradiction(found) { found.adds_up(offered) }
@@ -55,6 +71,7 @@ pub fn Survey.record(edit self, route: Route, total: Int) fails Contradiction {
   expected = @infer(route.edges)
   @measurements.push(Measurement { route, total })
   inference = expected else {
+    proof evidence.any_total_fits(old @measurements, Measurement { route, total })
     @basis.add(route.edges, number)
     return
   }
@@ -69,6 +86,7 @@ pub fn Survey.record(edit self, route: Route, total: Int) fails Contradiction {
 // Returns an edge's value and the combination that proves it, or none if solutions differ on it.
 pub fn Survey.value(self, edge: Size) -> Inference? {
   require edge < @graph.edges.size
+  claim if result is none { solutions_differ(@measurements, [edge]) }
   claim if result is some(found) { all_solutions_agree(@measurements, [edge], found.value) }
   claim if result is some(found) { found.is_forced([edge], @measurements) }
   claim if result is some(found) { found.adds_up([edge], @measurements) }
@@ -81,6 +99,7 @@ pub fn Survey.value(self, edge: Size) -> Inference? {
 // allow(slow-guard): checking a route takes less time than reducing it.
 pub fn Survey.predict(self, route: Route) -> Inference? {
   require @graph.has_route(route)
+  claim if result is none { solutions_differ(@measurements, route.edges) }
   claim if result is some(found) { all_solutions_agree(@measurements, route.edges, found.value) }
   claim if result is some(found) { found.is_forced(route.edges, @measurements) }
   claim if result is some(found) { found.adds_up(route.edges, @measurements) }
@@ -119,7 +138,7 @@ pub fn Survey.runs(self) -> List<Run> {
 pub fn Survey.suggest(self, permitted: Permitted) -> Route? {
   require permitted.is_for(@graph)
   claim if result is some(route) {
-    permitted.routes.has(route) and evidence.is_new_information(route.edges, @measurements)
+    permitted.routes.has(route) and is_new_information(route.edges, @measurements)
   }
 
   for route in permitted.routes {
@@ -182,6 +201,11 @@ fn Survey.pinned_stretches(self, edges: [Size], shift: [Integer]) -> List<(Size,
 }
 
 fn Survey.infer(self, edges: [Size]) -> Inference? {
+  claim if result is none { is_new_information(edges, @measurements) }
+  claim if result is none { solutions_differ(@measurements, edges) } by {
+    evidence.new_information_is_open(@measurements, edges)
+  }
+
   claim if result is some(found) { all_solutions_agree(@measurements, edges, found.value) }
   claim if result is some(found) { found.is_forced(edges, @measurements) }
   claim if result is some(found) { found.adds_up(edges, @measurements) }
