@@ -276,6 +276,22 @@ pub spec fn is_new_information(edges: [Size], measurements: [Measurement]) -> Bo
   }
 }
 
+// The shift changes the total of none of these routes.
+pub spec fn changes_none(shift: Values, routes: [Route]) -> Bool {
+  every route in routes { shift.along(route.edges) == 0 }
+}
+
+// The route at position `at` is new information even after all the others have been measured.
+pub spec fn is_new_after_others(routes: [Route], at: Int, measurements: [Measurement]) -> Bool {
+  any shift: Values {
+    changes_only(shift, routes, at) and changes_no_total(shift, measurements)
+  }
+}
+
+pub spec fn changes_only(shift: Values, routes: [Route], at: Int) -> Bool {
+  every i, route in routes { (shift.along(route.edges) != 0) == (i == at) }
+}
+
 // Whether this shift changes the total of `edges`, and no measured total.
 pub fn shows_new_information(shift: [Integer], edges: [Size], measurements: [Measurement]) -> Bool {
   claim if result { is_new_information(edges, measurements) }

@@ -5,8 +5,8 @@ import splitmix
 import ./basis { Basis }
 import ./blind_spots { BlindSpots }
 import ./evidence {
-  Contradiction, Inference, Measurement, Term, all_solutions_agree, changes_no_total, has_solution,
-  is_new_information, solutions_differ, solves,
+  Contradiction, Inference, Measurement, Term, all_solutions_agree, changes_no_total, changes_none,
+  is_new_after_others, has_solution, is_new_information, solutions_differ, solves,
 }
 import ./fraction { Fraction }
 import ./graph { Graph, Route }
@@ -141,6 +141,9 @@ pub fn Survey.suggest(self, permitted: Permitted) -> Route? {
     permitted.routes.has(route) and is_new_information(route.edges, @measurements)
   }
 
+  claim (result is none)
+    == every route in permitted.routes { not is_new_information(route.edges, @measurements) }
+
   for route in permitted.routes {
     shift = @basis.shift_that_changes(route.edges) else continue
     if not evidence.shows_new_information(shift, route.edges, @measurements) {
@@ -159,10 +162,34 @@ pub fn Survey.suggest(self, permitted: Permitted) -> Route? {
 // allow(slow-guard): comparing the graphs takes less time than the search.
 pub fn Survey.plan(self, permitted: Permitted) -> List<Route> {
   require permitted.is_for(@graph)
+  claim every at, route in result {
+    permitted.routes.has(route) and is_new_after_others(result, at, @measurements)
+  }
+
+  // Once they're measured, the permitted routes have nothing more to tell.
+  claim every shift: Values {
+    if changes_no_total(shift, @measurements) and changes_none(shift, result) {
+      changes_none(shift, permitted.routes)
+    }
+  }
 
   var basis = @basis.without_sources(), routes = List<Route>()
-  for route in permitted.routes {
-    if basis.add(route.edges) { routes.push(route) }
+  for done, route in permitted.routes {
+    invariant every shift: Values {
+      basis.allows(shift)
+        == (changes_no_total(shift, @measurements) and changes_none(shift, routes))
+    }
+
+    invariant every shift: Values {
+      if basis.allows(shift) { changes_none(shift, permitted.routes[..done]) }
+    }
+
+    invariant every at in 0..routes.size { is_new_after_others(routes, at, @measurements) }
+
+    if basis.add(route.edges) {
+      proof evidence.all_stay_new(routes, route, @measurements)
+      routes.push(route)
+    }
   }
 
   routes
