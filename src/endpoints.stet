@@ -1,11 +1,39 @@
 // Where a measurement may start and end.
 
-import ./graph { Graph, RouteError }
+import ./graph { Graph, Route, RouteError }
 
 pub type Endpoints =
   | any_two(List<Text>)  // From any of these nodes to any other.
   // From the first of a pair to its second, which may be the same node.
   | pairs(List<(Text, Text)>)
+
+// Whether these endpoints let a route start and end where this one does.
+pub spec fn Endpoints.permit(self, route: Route) -> Bool {
+  (from, to) = (route.nodes[0], route.nodes[route.edges.size])
+  match self {
+    :any_two(names) => from != to and names.has(from) and names.has(to)
+    :pairs(pairs) => pairs.has((from, to))
+  }
+}
+
+// Checks a search's routes by their names, so that `groups` and the search needn't be trusted.
+internal fn Endpoints.permit_all(self, routes: [Route]) -> Bool {
+  claim result == every route in routes { @permit(route) }
+
+  match self {
+    :any_two(names) => {
+      listed = Set.of(names)
+      routes.all(route => {
+        (from, to) = (route.nodes[0], route.nodes[route.edges.size])
+        from != to and listed.has(from) and listed.has(to)
+      })
+    }
+    :pairs(pairs) => {
+      listed = Set.of(pairs)
+      routes.all(route => listed.has((route.nodes[0], route.nodes[route.edges.size])))
+    }
+  }
+}
 
 // A route may go from any of `starts` to any of `ends`. Both hold the numbers of nodes.
 pub data Group { starts: List<Size>, ends: List<Size> }

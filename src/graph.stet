@@ -61,9 +61,20 @@ pub type Graph {
   pub readonly nodes: Set<Text>,
   edges_between: Map<(Text, Text), List<Size>>,
 }
+  claim every (from, to), numbers in @edges_between {
+    every number in numbers { joins(@edges, number, from, to) }
+  }
+
+// Whether the edge with this number can be taken from one node to the other.
+pub spec fn joins(edges: [Edge], number: Int, from: Str, to: Str) -> Bool {
+  edge = edges.get(number) else return false
+  (edge.from == from and edge.to == to) or (edge.is_two_way and edge.from == to and edge.to == from)
+}
 
 // Makes a graph whose nodes are the ones that these edges name.
 pub fn Graph.new(take edges: List<Edge>) -> Graph {
+  claim result.edges == old edges
+
   var nodes = Set<Text>(), edges_between = Map<(Text, Text), List<Size>>()
   for number, edge in edges {
     nodes.add(edge.from)
@@ -79,6 +90,8 @@ pub fn Graph.new(take edges: List<Edge>) -> Graph {
 
 // Returns the number of the one edge that leads from `from` to `to`.
 pub fn Graph.edge(self, from: Str, to: Str) -> Size fails RouteError {
+  claim if succeeds { joins(@edges, result, from, to) }
+
   for node in [from, to] {
     if not @nodes.has(node) { fail :unknown_node(node) }
   }
@@ -90,6 +103,8 @@ pub fn Graph.edge(self, from: Str, to: Str) -> Size fails RouteError {
 
 // Returns the route that visits these nodes in order.
 pub fn Graph.route(self, nodes: [Text]) -> Route fails RouteError {
+  claim if succeeds { @has_route(result) and result.nodes == nodes }
+
   if nodes.size < 2 { fail :no_edges }
   var edges = List<Size>()
   for i in 1..nodes.size { edges.push(@edge(nodes[i - 1], nodes[i])) }
@@ -99,6 +114,10 @@ pub fn Graph.route(self, nodes: [Text]) -> Route fails RouteError {
 // Returns the route that leaves `start` and crosses these edges in order. Unlike `route`, it can
 // choose among parallel edges.
 pub fn Graph.route_along(self, start: Str, edges: [Size]) -> Route fails RouteError {
+  claim if succeeds {
+    @has_route(result) and result.nodes[0] == start and result.edges == edges
+  }
+
   if edges.is_empty() { fail :no_edges }
   if not @nodes.has(start) { fail :unknown_node(start) }
 
@@ -114,6 +133,9 @@ pub fn Graph.route_along(self, start: Str, edges: [Size]) -> Route fails RouteEr
 
 // Whether this is a route through this graph, which one that another graph made may not be.
 pub fn Graph.has_route(self, route: Route) -> Bool {
+  claim result
+    == every i, number in route.edges { joins(@edges, number, route.nodes[i], route.nodes[i + 1]) }
+
   for i, number in route.edges {
     edge = @edges.get(number) else return false
     if edge.leads_to(route.nodes[i]) != route.nodes[i + 1] { return false }

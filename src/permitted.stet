@@ -3,8 +3,10 @@
 import ./arcs { Arcs }
 import ./basis { Basis }
 import ./endpoints { Endpoints }
+import ./evidence { changes_none }
 import ./graph { Edge, Graph, Route, RouteError }
 import ./simple_paths { TooManyPaths }
+import ./values { Values }
 import ./walks
 
 // There may be endlessly many permitted routes, so this keeps only a few, shortest first. Every
@@ -15,10 +17,20 @@ pub type Permitted { pub readonly routes: List<Route>, edges: List<Edge> }
 // Permits every route between these endpoints that never turns straight back along an edge. A route
 // may pass through other endpoints, and may go round a cycle and pass a node again.
 pub fn Permitted.between(graph: Graph, endpoints: Endpoints) -> Permitted fails RouteError {
+  claim if succeeds {
+    every route in result.routes {
+      graph.has_route(route) and endpoints.permit(route) and never_turns_back(route)
+    }
+  }
+
   var basis = Basis.new(graph.edges.size), kept = List<Route>()
   walks.visit_candidates(Arcs.of(graph), endpoints.groups(graph), (start, edges) => {
     if basis.add(edges) { kept.push(found_route(graph, start, edges)) }
   })
+
+  if not (endpoints.permit_all(kept) and kept.all(never_turns_back)) {
+    panic("a search finds only permitted routes")
+  }
 
   Permitted { routes: kept, edges: graph.edges }
 }
@@ -31,9 +43,23 @@ pub fn Permitted.simple_paths_between(
   endpoints: Endpoints,
   max_steps: Size = 10_000_000,
 ) -> Permitted fails RouteError | TooManyPaths {
+  claim if succeeds {
+    every route in result.routes {
+      graph.has_route(route)
+        and endpoints.permit(route)
+        and never_turns_back(route)
+        and never_revisits(route)
+    }
+  }
+
   var basis = Basis.new(graph.edges.size), kept = List<Route>()
   for found in simple_paths.find_all(Arcs.of(graph), endpoints.groups(graph), max_steps) {
     if basis.add(found.edges) { kept.push(found_route(graph, found.start, found.edges)) }
+  }
+
+  if not (endpoints.permit_all(kept)
+      and kept.all(route => never_turns_back(route) and never_revisits(route))) {
+    panic("a search finds only permitted routes")
   }
 
   Permitted { routes: kept, edges: graph.edges }
@@ -43,9 +69,21 @@ pub fn Permitted.simple_paths_between(
 // allow(slow-guard): checking a route takes less time than reducing it.
 pub fn Permitted.only(graph: Graph, routes: [Route]) -> Permitted {
   require routes.all(route => graph.has_route(route))
+  claim every route in result.routes { routes.has(route) }
+
+  // The routes that are left out would tell nothing more.
+  claim every shift: Values {
+    if changes_none(shift, result.routes) { changes_none(shift, routes) }
+  }
 
   var basis = Basis.new(graph.edges.size), kept = List<Route>()
-  for route in routes.sorted_by(route => route.edges.size) {
+  shortest_first = routes.sorted_by(route => route.edges.size)
+  for done, route in shortest_first {
+    invariant every shift: Values { basis.allows(shift) == changes_none(shift, kept) }
+    invariant every shift: Values {
+      if basis.allows(shift) { changes_none(shift, shortest_first[..done]) }
+    }
+
     if basis.add(route.edges) { kept.push(route) }
   }
 
@@ -55,7 +93,34 @@ pub fn Permitted.only(graph: Graph, routes: [Route]) -> Permitted {
 // Whether this was made for a graph with the same edges.
 pub fn Permitted.is_for(self, graph: Graph) -> Bool { @edges == graph.edges }
 
+// Whether a route never crosses an edge and then comes straight back. Going round a loop twice
+// isn't turning back.
+fn never_turns_back(route: Route) -> Bool {
+  every i in 1..route.edges.size {
+    route.edges[i - 1] != route.edges[i] or route.nodes[i - 1] == route.nodes[i]
+  }
+}
+
+// Whether a route visits no node twice, except that it may end where it began.
+fn never_revisits(route: Route) -> Bool {
+  claim result == every j in 1..route.nodes.size {
+    every i in 0..j {
+      route.nodes[i] != route.nodes[j] or (i == 0 and j == route.edges.size)
+    }
+  }
+
+  var seen = Set<Str>()
+  for at in 1..route.nodes.size {
+    if not seen.add(route.nodes[at]) { return false }
+    if at < route.edges.size and route.nodes[at] == route.nodes[0] { return false }
+  }
+
+  true
+}
+
 fn found_route(graph: Graph, start: Size, edges: [Size]) -> Route {
+  claim graph.has_route(result)
+
   graph.route_along(graph.nodes.key_at(start), edges) catch _ {
     panic("a search follows the edges")
   }

@@ -1,6 +1,6 @@
 import random
 import ./model
-import ./samples { exits, graph_of, random_graph }
+import ./samples { exits, graph_of, random_graph, route_of }
 
 fn listed(permitted: Permitted) -> List<Text> { permitted.routes.map(route => "{route}") }
 
@@ -149,4 +149,19 @@ test "permitted routes are only for a graph with the same edges, in the same ord
   permitted = Permitted.between(graph_of("A-B B-C"), :any_two(["A", "C"]))
   expect permitted.is_for(graph_of("A-B B-C"))
   expect not permitted.is_for(graph_of(each("A-B B-D", "A-B B>C", "B-C A-B", "A-B")))
+}
+
+test "the checks of a search's routes refuse those that aren't permitted" {
+  graph = graph_of("A-B B-C C-A A-D D-D")
+  (out, round) = (route_of(graph, "A B C"), route_of(graph, "A B C A"))
+  expect Endpoints.any_two(["C", "A"]).permit_all([out])
+  expect not Endpoints.any_two(["C", "A"]).permit_all([out, round])
+  expect not Endpoints.any_two(["B", each("A", "C")]).permit_all([out])
+  expect Endpoints.pairs([("A", "C"), ("A", "A")]).permit_all([out, round])
+  expect not Endpoints.pairs([("C", "A")]).permit_all([out])
+
+  expect never_turns_back(route_of(graph, "A D D D A"))
+  expect not never_turns_back(route_of(graph, each("A B A", "C A B A", "A B A D")))
+  expect never_revisits(out) and never_revisits(round)
+  expect not never_revisits(route_of(graph, each("A B C A D", "D A B C A", "A D D")))
 }
