@@ -3,7 +3,7 @@
 import big { Integer }
 import splitmix
 import ./basis { Basis }
-import ./blind_spots { BlindSpots }
+import ./blind_spots { BlindSpots, trades }
 import ./evidence {
   Contradiction, Inference, Measurement, Term, all_solutions_agree, changes_no_total, changes_none,
   is_new_after_others, has_solution, is_new_information, solutions_differ, solves,
@@ -11,7 +11,7 @@ import ./evidence {
 import ./fraction { Fraction }
 import ./graph { Graph, Route }
 import ./permitted { Permitted }
-import ./values { Values }
+import ./values { Values, unit }
 
 // A measurement's number is its position in `measurements`.
 pub type Survey {
@@ -195,14 +195,55 @@ pub fn Survey.plan(self, permitted: Permitted) -> List<Route> {
   routes
 }
 
+// No route that's been measured, or that `permitted` keeps, would show this shift.
+pub spec fn is_unseen(shift: Values, measurements: [Measurement], permitted: Permitted) -> Bool {
+  changes_no_total(shift, measurements) and changes_none(shift, permitted.routes)
+}
+
 // Says what would still be unknown if every permitted route were measured too.
 // allow(slow-guard): comparing the graphs takes less time than the search.
 pub fn Survey.blind_spots(self, permitted: Permitted) -> BlindSpots {
   require permitted.is_for(@graph)
+  claim every group in result.inseparable {
+    every a in group {
+      every b in group {
+        a == b or any shift: Values {
+          trades(shift, a, b) and is_unseen(shift, @measurements, permitted)
+        }
+      }
+    }
+  }
+
+  claim every edge: Size {
+    result.never_crossed.has(edge)
+      == (edge < @graph.edges.size and is_unseen(unit(edge), @measurements, permitted))
+  }
+
+  claim every edge: Size {
+    result.never_pinned.has(edge)
+      == (edge < @graph.edges.size and any shift: Values {
+        shift.at(edge) != 0 and is_unseen(shift, @measurements, permitted)
+      })
+  }
 
   var basis = @basis.without_sources(), routes = List<read Route>()
-  for measurement in @measurements { routes.push(measurement.route) }
-  for route in permitted.routes {
+  for done, measurement in @measurements {
+    invariant routes.size == done and every i in 0..done { routes[i] == @measurements[i].route }
+
+    routes.push(measurement.route)
+  }
+
+  for done, route in permitted.routes {
+    invariant every shift: Values {
+      basis.allows(shift) == every kept in routes { shift.along(kept.edges) == 0 }
+    }
+
+    invariant every shift: Values {
+      basis.allows(shift)
+        == (changes_no_total(shift, @measurements)
+          and changes_none(shift, permitted.routes[..done]))
+    }
+
     if basis.add(route.edges) { routes.push(route) }
   }
 
