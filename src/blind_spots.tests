@@ -1,7 +1,8 @@
 import random
+import ./all_routes
 import ./model
 import ./permitted { Permitted }
-import ./samples { graph_of, random_graph, random_route, route_of }
+import ./samples { graph_of, random_endpoints, random_graph, random_route, route_of }
 import ./survey { Survey }
 
 test "edges in a row can't be told apart, unless a measurement ends between them" {
@@ -27,16 +28,18 @@ test "edges that can be told apart may still never get values" {
     == BlindSpots { inseparable: [], never_crossed: [], never_pinned: [0, 1, 2, 3] }
 }
 
-test "blind spots agree with the ranks of all the routes" (seed: Int) {
-  var rng = random.new(seed)
+// Measures a few routes of a random graph.
+fn random_survey(edit rng: random.Rng) -> Survey {
   var survey = Survey.new(random_graph(edit rng))
-  edge_count = survey.graph.edges.size
-  measured = List.filled_by(rng.below(3), _ => random_route(survey.graph, edit rng))
-  allowed = List.filled_by(rng.below(5), _ => random_route(survey.graph, edit rng))
-  for route in measured { survey.record(route, 0) }
-  spots = survey.blind_spots(Permitted.only(survey.graph, allowed))
+  for _ in 0..rng.below(3) { survey.record(random_route(survey.graph, edit rng), 0) }
+  survey
+}
 
-  routes = (measured + allowed).map(route => route.edges)
+// `allowed` is what the user permitted, and not just what `permitted` keeps of it.
+fn expect_blind_spots(survey: Survey, permitted: Permitted, allowed: [Route]) {
+  spots = survey.blind_spots(permitted)
+  edge_count = survey.graph.edges.size
+  routes = survey.measurements.map(it => it.route.edges) + allowed.map(route => route.edges)
   for a in 0..edge_count {
     expect spots.never_crossed.has(a) == routes.all(route => not route.has(a))
     expect spots.never_pinned.has(a) == not model.settles(routes, [a], edge_count)
@@ -46,4 +49,27 @@ test "blind spots agree with the ranks of all the routes" (seed: Int) {
       expect spots.inseparable.any(group => group.has(a) and group.has(b)) == look_alike
     }
   }
+}
+
+test "blind spots agree with the ranks of all the routes" (seed: Int) {
+  var rng = random.new(seed)
+  survey = random_survey(edit rng)
+  allowed = List.filled_by(rng.below(5), _ => random_route(survey.graph, edit rng))
+  expect_blind_spots(survey, Permitted.only(survey.graph, allowed), allowed)
+}
+
+test "blind spots agree with all the routes that make no U-turn" (seed: Int) {
+  var rng = random.new(seed)
+  survey = random_survey(edit rng)
+  endpoints = random_endpoints(survey.graph, edit rng)
+  allowed = all_routes.without_u_turns(survey.graph, endpoints)
+  expect_blind_spots(survey, Permitted.between(survey.graph, endpoints), allowed)
+}
+
+test "blind spots agree with all the simple paths" (seed: Int) {
+  var rng = random.new(seed)
+  survey = random_survey(edit rng)
+  endpoints = random_endpoints(survey.graph, edit rng)
+  allowed = all_routes.simple_paths(survey.graph, endpoints)
+  expect_blind_spots(survey, Permitted.simple_paths_between(survey.graph, endpoints), allowed)
 }

@@ -43,3 +43,27 @@ pub fn is_solvable(measured: [(List<Size>, Int)], edge_count: Size) -> Bool {
   with_totals = measured.map(((route, total)) => counts(route, edge_count) + [total])
   rank(with_totals) == rank_of(measured.map(it => it.0), edge_count)
 }
+
+// Dense elimination, a row at a time, for when there are too many rows to ask `rank` about each.
+pub data Span { rows: List<List<Int>> = [] }
+
+// Adds a row, and returns true, unless it's a combination of the earlier ones.
+pub fn Span.add(edit self, take row: List<Int>) -> Bool {
+  for earlier in @rows {
+    pivot = earlier.find_where(n => n != 0) else panic("no row is all zeros")
+    factor = row[pivot]
+    if factor == 0 { continue }
+    var common = 0
+    for i in 0..row.size {
+      row[i] = row[i] * earlier[pivot] - earlier[i] * factor
+      common = common.gcd(row[i])
+    }
+
+    if common == 0 { return false }
+    for edit n in row { n /= common }
+  }
+
+  if row.all(n => n == 0) { return false }
+  @rows.push(row)
+  true
+}

@@ -1,48 +1,9 @@
 import random
+import ./all_routes { enumerate, has_no_u_turn, joins, without_u_turns }
 import ./model
-import ./samples { exits, graph_of, random_graph, route_of }
+import ./samples { graph_of, random_endpoints, random_graph, route_of }
 
 fn listed(permitted: Permitted) -> List<Text> { permitted.routes.map(route => "{route}") }
-
-fn random_endpoints(graph: Graph, edit rng: random.Rng) -> Endpoints {
-  nodes = graph.nodes.keys()
-  if rng.chance(0.5) {
-    return :any_two(List.filled_by(rng.below(7), _ => nodes[rng.below(nodes.size)]))
-  }
-
-  :pairs(
-    List.filled_by(rng.below(4), _ => (nodes[rng.below(nodes.size)], nodes[rng.below(nodes.size)]))
-  )
-}
-
-fn joins(endpoints: Endpoints, route: Route) -> Bool {
-  (from, to) = (route.nodes[0], route.nodes[route.edges.size])
-  match endpoints {
-    :any_two(nodes) => from != to and nodes.has(from) and nodes.has(to)
-    :pairs(pairs) => pairs.any(pair => pair.0 == from and pair.1 == to)
-  }
-}
-
-fn has_no_u_turn(route: Route) -> Bool {
-  every i in 1..route.edges.size {
-    route.edges[i - 1] != route.edges[i] or route.nodes[i - 1] == route.nodes[i]
-  }
-}
-
-// Every route that passes `is_allowed` at each step, a length at a time, until there are `enough`.
-fn enumerate(graph: Graph, enough: Size, is_allowed: fn(Route) -> Bool) -> List<Route> {
-  var level = graph.nodes.keys()
-    .flat_map(node => exits(graph, node).map(exit => graph.route_along(node, [exit.0])))
-  var routes = List<Route>()
-  while routes.size < enough and not level.is_empty() {
-    level.retain(is_allowed)
-    routes.extend(level)
-    level = level.flat_map(route => exits(graph, route.nodes[route.edges.size])
-      .map(exit => { graph.route_along(route.nodes[0], route.edges + [exit.0]) }))
-  }
-
-  routes
-}
 
 // The kept routes are independent, and those up to each length settle all the others up to it.
 fn expect_stands_for(permitted: Permitted, routes: [Route]) {
@@ -93,14 +54,7 @@ test "the kept routes are permitted, and stand for all that make no U-turn" (see
 
   routes = enumerate(graph, 150, has_no_u_turn).filter(route => joins(endpoints, route))
   expect_stands_for(permitted, routes)
-}
-
-// Whether a route visits no node twice, except that it may end where it began.
-fn is_simple(route: Route) -> Bool {
-  size = route.edges.size
-  has_no_u_turn(route)
-    and Set.of(route.nodes[..size]).size == size
-    and Set.of(route.nodes[1..]).size == size
+  expect_stands_for(permitted, without_u_turns(graph, endpoints))
 }
 
 test "a simple path leaves a cycle alone, unless it starts and ends on it" {
@@ -140,7 +94,7 @@ test "the kept simple paths are permitted, and stand for all the others" (seed: 
   graph = random_graph(edit rng)
   endpoints = random_endpoints(graph, edit rng)
   permitted = Permitted.simple_paths_between(graph, endpoints)
-  routes = enumerate(graph, 1_000_000, is_simple).filter(route => joins(endpoints, route))
+  routes = all_routes.simple_paths(graph, endpoints)
   expect permitted.routes.all(route => routes.has(route))
   expect_stands_for(permitted, routes)
 }

@@ -1,6 +1,7 @@
 // Graphs and routes for tests.
 
 import random
+import ./endpoints { Endpoints }
 import ./graph { Edge, Graph, Route }
 
 // Reads a graph such as "A-B B>C", where - is a two-way edge and > is a one-way edge.
@@ -50,4 +51,15 @@ pub fn random_route(graph: Graph, edit rng: random.Rng) -> Route {
   }
 
   graph.route_along(start, edges)
+}
+
+pub fn random_endpoints(graph: Graph, edit rng: random.Rng) -> Endpoints {
+  nodes = graph.nodes.keys()
+  if rng.chance(0.5) {
+    return :any_two(List.filled_by(rng.below(7), _ => nodes[rng.below(nodes.size)]))
+  }
+
+  :pairs(
+    List.filled_by(rng.below(4), _ => (nodes[rng.below(nodes.size)], nodes[rng.below(nodes.size)]))
+  )
 }
