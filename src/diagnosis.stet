@@ -41,6 +41,26 @@ pub spec fn ProbeConflict.is_real(self, probes: [Probe]) -> Bool {
     }
 }
 
+// Whether the edge is on the route of some probe that had this outcome.
+pub spec fn is_on_route(edge: Size, probes: [Probe], passed: Bool) -> Bool {
+  any probe in probes { probe.passed == passed and probe.route.edges.has(edge) }
+}
+
+// The probe failed, and of its edges, this is the only one that no probe has cleared.
+pub spec fn blames(probe: Probe, edge: Size, probes: [Probe]) -> Bool {
+  not probe.passed
+    and probe.route.edges.has(edge)
+    and every other in probe.route.edges { is_on_route(other, probes, true) == (other != edge) }
+}
+
+// Every failure can be put down to an edge that no probe has cleared. So the probes would all go as
+// they did if all such edges were faulty.
+pub spec fn can_all_be_true(probes: [Probe]) -> Bool {
+  every probe in probes {
+    probe.passed or any edge in probe.route.edges { not is_on_route(edge, probes, true) }
+  }
+}
+
 // allow(slow-guard): this reads every route anyway.
 pub fn Diagnosis.of(graph: Graph, probes: [Probe]) -> Diagnosis fails ProbeConflict {
   require probes.all(probe => graph.has_route(probe.route))
@@ -54,6 +74,20 @@ pub fn Diagnosis.of(graph: Graph, probes: [Probe]) -> Diagnosis fails ProbeConfl
   }
 
   claim if fails ProbeConflict(conflict) { conflict.is_real(probes) }
+  claim if succeeds { can_all_be_true(probes) }
+
+  // No edge is left out of the list that it belongs in.
+  claim if succeeds {
+    every edge in 0..graph.edges.size {
+      is_cleared = is_on_route(edge, probes, true)
+      is_on_failed_route = is_on_route(edge, probes, false)
+      is_blamed = any probe in probes { blames(probe, edge, probes) }
+      result.cleared.has(edge) == is_cleared
+        and result.culprits.has(edge) == is_blamed
+        and result.suspects.has(edge) == (is_on_failed_route and not is_cleared and not is_blamed)
+        and result.untested.has(edge) == (not is_on_failed_route and not is_cleared)
+    }
+  }
 
   cleared = crossed_by(probes, true)
   on_failed_route = crossed_by(probes, false)
@@ -71,9 +105,7 @@ pub fn Diagnosis.of(graph: Graph, probes: [Probe]) -> Diagnosis fails ProbeConfl
 
 // The edges of the probes that have this outcome.
 fn crossed_by(probes: [Probe], passed: Bool) -> Set<Size> {
-  claim every edge in result {
-    any probe in probes { probe.passed == passed and probe.route.edges.has(edge) }
-  }
+  claim every edge: Size { result.has(edge) == is_on_route(edge, probes, passed) }
 
   var edges = Set<Size>()
   for probe in probes {
@@ -84,9 +116,11 @@ fn crossed_by(probes: [Probe], passed: Bool) -> Set<Size> {
 }
 
 fn find_culprits(probes: [Probe], cleared: Set<Size>) -> Set<Size> fails ProbeConflict {
-  proved require every faulty: Set<Size> {
-    if explains(faulty, probes) {
-      every edge in cleared { not faulty.has(edge) }
+  proved require every edge: Size { cleared.has(edge) == is_on_route(edge, probes, true) }
+  claim if succeeds { can_all_be_true(probes) }
+  claim if succeeds {
+    every edge: Size {
+      result.has(edge) == any probe in probes { blames(probe, edge, probes) }
     }
   }
 
@@ -102,6 +136,10 @@ fn find_culprits(probes: [Probe], cleared: Set<Size>) -> Set<Size> fails ProbeCo
 
   var culprits = Set<Size>()
   for number, probe in probes {
+    invariant every edge: Size {
+      culprits.has(edge) == any i in 0..number { blames(probes[i], edge, probes) }
+    }
+
     if probe.passed { continue }
     edges = probe.route.edges
     first = edges.first_where(edge => not cleared.has(edge)) else fail conflict_with(probes, number)
