@@ -89,6 +89,13 @@ test "each edge of a path that's found counts as a step" {
   expect Permitted.simple_paths_between(graph, endpoints, 6).routes.size == 1
 }
 
+// Work that grew with the square of the number of endpoints would run past the test's limit.
+test "many endpoints cost little more than their steps" {
+  graph = Graph.new(List.filled_by(10_000, i => Edge.two_way("a{i}", "b{i}")))
+  endpoints = Endpoints.any_two(graph.nodes.keys())
+  expect Permitted.simple_paths_between(graph, endpoints, 60_000).routes.size == 10_000
+}
+
 test "the kept simple paths are permitted, and stand for all the others" (seed: Int) {
   var rng = random.new(seed)
   graph = random_graph(edit rng)

@@ -21,9 +21,15 @@ type Stop { node: Size, tried: Size = 0 }
 // Returns the routes, shortest first. Trying an arc takes a step, and so does each edge of a route
 // that's found, so `max_steps` limits both time and memory.
 pub fn find_all(arcs: Arcs, groups: [Group], max_steps: Size) -> List<Found> fails TooManyPaths {
+  // Many starts can share many ends, so listing each start's own would take quadratic time.
+  ends = groups.map(group => Set.of(group.ends))
+  var groups_from = Map<Size, List<Size>>()
+  for number, group in groups {
+    for start in group.starts { groups_from.get_or_insert(start, []).push(number) }
+  }
+
   var found = List<Found>(), steps = 0
-  for start in Set.of(groups.flat_map(group => group.starts)) {
-    ends = Set.of(groups.filter(group => group.starts.has(start)).flat_map(group => group.ends))
+  for start, own_groups in groups_from {
     var stops: List<Stop> = [Stop { node: start }], edges = List<Size>()
     var visited = Set.of([start])
     while edit stops.last() is some(stop) {
@@ -38,7 +44,7 @@ pub fn find_all(arcs: Arcs, groups: [Group], max_steps: Size) -> List<Found> fai
       arc = arcs.all[number]
       is_new = visited.add(arc.to)
       closes_cycle = arc.to == start and edges.last() != arc.edge
-      is_route = (is_new or closes_cycle) and ends.has(arc.to)
+      is_route = (is_new or closes_cycle) and own_groups.any(group => ends[group].has(arc.to))
       steps += if is_route { edges.size + 2 } else { 1 }
       if steps > max_steps { fail TooManyPaths { max_steps } }
 
