@@ -18,6 +18,14 @@ test "three pairs give each edge, by halves" {
   expect not basis.spans([0, 3])
 }
 
+test "rows are kept in lowest terms, so that their numbers stay short" {
+  var basis = Basis.new(2)
+  basis.add([0, 0, 1, 1, 1, 1])
+  expect basis.rows[0].edges.entries.values().map(it => it.to_int()) == [1, 2]
+  basis.add([1, 1, 1])
+  expect basis.rows.all(row => row.edges.entries.size == 1 and row.pivot_entry().to_int() == 1)
+}
+
 test "a basis agrees with dense elimination" (drawn: List<List<SmallEdge>>) {
   var basis = Basis.new(5), routes = List<List<Size>>()
   for edges in drawn {

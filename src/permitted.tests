@@ -57,6 +57,34 @@ test "the kept routes are permitted, and stand for all that make no U-turn" (see
   expect_stands_for(permitted, without_u_turns(graph, endpoints))
 }
 
+// The search skips most turns at a node with over three ways in or out, which few small graphs
+// have.
+test "the kept routes stand for all the turns at a busy node" (seed: Int) {
+  var rng = random.new(seed)
+  spokes = List.filled_by(4 + rng.below(3), i => "n{i}")
+  var edges = List<Edge>()
+  for spoke in spokes {
+    (from, to) = if rng.chance(0.5) { ("hub", spoke[..]) } else { (spoke[..], "hub") }
+    edges.push(Edge { from, to, is_two_way: rng.chance(0.7) })
+  }
+
+  // Each spoke has a tail of its own length, and some tails lead from the start or to the end.
+  for spoke in spokes {
+    for end in ["start", "end"] {
+      if rng.chance(0.4) { continue }
+      middle = List.filled_by(rng.below(3), i => "{spoke}{end}{i}")
+      var nodes = [copy spoke] + middle + [Text(end)]
+      if end == "start" { nodes.reverse() }
+      for i in 1..nodes.size { edges.push(Edge.one_way(nodes[i - 1], nodes[i])) }
+    }
+  }
+
+  graph = Graph.new(edges)
+  if not graph.nodes.has("start") or not graph.nodes.has("end") { return }
+  endpoints = Endpoints.pairs([("start", "end")])
+  expect_stands_for(Permitted.between(graph, endpoints), without_u_turns(graph, endpoints))
+}
+
 test "a simple path leaves a cycle alone, unless it starts and ends on it" {
   graph = graph_of("A-X X-B X>Y Y>X")
   expect listed(Permitted.simple_paths_between(graph, :any_two(["A", "B"]))) == ["A > X > B"]
@@ -94,6 +122,7 @@ test "many endpoints cost little more than their steps" {
   graph = Graph.new(List.filled_by(10_000, i => Edge.two_way("a{i}", "b{i}")))
   endpoints = Endpoints.any_two(graph.nodes.keys())
   expect Permitted.simple_paths_between(graph, endpoints, 60_000).routes.size == 10_000
+  expect Permitted.simple_paths_between(graph, endpoints).routes.size == 10_000
 }
 
 test "the kept simple paths are permitted, and stand for all the others" (seed: Int) {
