@@ -6,7 +6,7 @@ part proofs/basis
 import big { Integer }
 import ./fraction { divide_exactly, gcd }
 import ./values { Values, crossings, mix, unit }
-import ./vector { Vector, dot_mix, dot_unit, dot_zero }
+import ./vector { Vector, dot_mix, dot_unit }
 
 // `edges` is the sum of the routes that were added, each multiplied by its entry in `sources`. No
 // other row has the edge `pivot`, and this row's entry for it is positive.
@@ -215,7 +215,6 @@ fn Basis.remainder(self, route: [Size], matched: Match) -> Vector {
   var rest = Vector.zero()
   for at, edge in route {
     invariant every other: Size { rest.at(other) == scale * crossings(route[..at], other) }
-    invariant every shift: Values { rest.dot(shift) == scale * shift.along(route[..at]) }
 
     rest.add(edge, matched.scale)
   }
@@ -225,6 +224,7 @@ fn Basis.remainder(self, route: [Size], matched: Match) -> Vector {
       rest.at(edge) == scale * crossings(route, edge) - sum_at(@rows, matched.multiples[..at], edge)
     }
 
+    // Subtracting a row makes no difference to a shift that the rows allow.
     invariant every shift: Values {
       if @allows(shift) { rest.dot(shift) == scale * shift.along(route) }
     }
@@ -281,7 +281,6 @@ fn update_holders(edit holders: List<Set<Size>>, holder: Size, edges: Vector, ch
   }
 
   for edge, _ in changed.entries {
-    invariant holders.size == old holders.size
     invariant every other, listed in holders {
       every number: Size {
         listed.has(number)

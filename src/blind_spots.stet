@@ -104,20 +104,11 @@ fn columns_of(routes: [read Route], edge_count: Size) -> List<List<Crossing>> {
 
   var columns = List.filled(edge_count, List<Crossing>())
   for position, route in routes {
-    invariant columns.size == edge_count
     invariant every column in columns {
       every crossing in column { crossing.times > 0 and crossing.route < routes.size }
     }
 
-    invariant every edge, column in columns {
-      every other in 0..routes.size {
-        times_on(column, other)
-          == if other < position { crossings(routes[other].edges, edge) } else { 0 }
-      }
-    }
-
     for at, crossed in route.edges {
-      invariant columns.size == edge_count
       invariant every column in columns {
         every crossing in column { crossing.times > 0 and crossing.route < routes.size }
       }

@@ -219,12 +219,6 @@ fn add_up(terms: [Term], measurements: [Measurement]) -> Equation {
 
   var counts = Map<Size, Integer>(), total = Integer.from_int(0)
   for term in terms {
-    invariant every values: Values {
-      if fit_terms(values, terms, measurements) {
-        weigh(counts, values) == total.value() * values.denominator
-      }
-    }
-
     measurement = measurements[term.measurement]
     add_edges(edit counts, measurement.route.edges, term.weight)
     total = total.add(term.weight.mul_int(measurement.total))

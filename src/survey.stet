@@ -174,17 +174,11 @@ pub fn Survey.plan(self, permitted: Permitted) -> List<Route> {
   }
 
   var basis = @basis.without_sources(), routes = List<Route>()
-  for done, route in permitted.routes {
+  for route in permitted.routes {
     invariant every shift: Values {
       basis.allows(shift)
         == (changes_no_total(shift, @measurements) and changes_none(shift, routes))
     }
-
-    invariant every shift: Values {
-      if basis.allows(shift) { changes_none(shift, permitted.routes[..done]) }
-    }
-
-    invariant every at in 0..routes.size { is_new_after_others(routes, at, @measurements) }
 
     if basis.add(route.edges) {
       proof evidence.all_stay_new(routes, route, @measurements)
@@ -234,10 +228,6 @@ pub fn Survey.blind_spots(self, permitted: Permitted) -> BlindSpots {
   }
 
   for done, route in permitted.routes {
-    invariant every shift: Values {
-      basis.allows(shift) == every kept in routes { shift.along(kept.edges) == 0 }
-    }
-
     invariant every shift: Values {
       basis.allows(shift)
         == (changes_no_total(shift, @measurements)

@@ -31,7 +31,7 @@ spec fn Vector.dot_below(self, values: Values, end: Int) -> Int {
 
 pub fn Vector.zero() -> Vector {
   claim result.is_zero()
-  claim every values: Values { result.dot(values) == 0 } by { dot_zero(result, values) }
+  claim every values: Values { result.dot(values) == 0 }
 
   Vector {}
 }

@@ -17,9 +17,7 @@ proof fn shift_for_works(rows: [Row], rest: Vector, free: Size, count: Int) {
   claim rest.dot(shift_for(rows, free, count)) != 0
   claim every i in 0..count { rows[i].edges.dot(shift_for(rows, free, count)) == 0 }
 
-  if count == 0 {
-    dot_unit(rest, free)
-  } else {
+  if count > 0 {
     shift_for_works(rows, rest, free, count - 1)
     before = shift_for(rows, free, count - 1)
     row = rows[count - 1]
@@ -48,8 +46,5 @@ proof fn zero_unless_open(basis: Basis, rest: Vector, route: [Size], scale: Int)
 
   if rest.entries.entry_list().first() is some(entry) {
     shift_for_works(basis.rows, rest, entry.key, basis.rows.size)
-    prove basis.allows(shift_for(basis.rows, entry.key, basis.rows.size))
-  } else {
-    prove every shift: Values { rest.dot(shift) == 0 } by { dot_zero(rest, shift) }
   }
 }

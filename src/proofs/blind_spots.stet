@@ -30,9 +30,6 @@ proof fn multiples_trade(lowest: [Crossing], routes: [read Route], a: Size, b: S
   } by {
     traded = mix(y, unit(a), -x, unit(b), 1)
     prove trades(traded, a, b)
-    prove every route in routes { traded.along(route.edges) == 0 } by {
-      along_mix(y, unit(a), -x, unit(b), 1, route.edges)
-    }
   }
 }
 

@@ -34,11 +34,7 @@ proof fn shift_to_fit(
   change = shift.along(next.route.edges)
   gap = next.total * values.denominator - values.along(next.route.edges)
   shifted = mix(change, values, gap, shift, change * values.denominator)
-  prove every measurement in measurements + [next] { fit(shifted, measurement) } by {
-    along_mix(change, values, gap, shift, change * values.denominator, measurement.route.edges)
-  }
-
-  prove solves(shifted, measurements + [next])
+  prove every measurement in measurements + [next] { fit(shifted, measurement) }
 }
 
 // Adding the shift to one solution gives another, with a different total.
@@ -55,13 +51,9 @@ pub proof fn new_information_is_open(measurements: [Measurement], edges: [Size])
       }
     }
   } by {
-    shifted = mix(1, values, 1, shift, values.denominator)
-    prove every measurement in measurements { fit(shifted, measurement) } by {
-      along_mix(1, values, 1, shift, values.denominator, measurement.route.edges)
-    }
-
+    // This is the second solution.
+    prove solves(mix(1, values, 1, shift, values.denominator), measurements)
     along_mix(1, values, 1, shift, values.denominator, edges)
-    prove solves(shifted, measurements)
   }
 }
 
@@ -83,7 +75,6 @@ pub proof fn all_stay_new(routes: [Route], next: Route, measurements: [Measureme
       every at in 0..=routes.size { is_new_after_others(routes + [next], at, measurements) }
     }
   } by {
-    prove changes_only(shift, routes + [next], routes.size)
     prove every at in 0..routes.size {
       every own: Values {
         if changes_only(own, routes, at) and changes_no_total(own, measurements) {

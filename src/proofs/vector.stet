@@ -30,10 +30,7 @@ proof fn dot_below_of_sum(
   claim c * sum.dot_below(values, end)
     == x * a.dot_below(values, end) + y * b.dot_below(values, end)
 
-  if end > 0 {
-    dot_below_of_sum(c, sum, x, a, y, b, values, end - 1)
-    prove c * sum.at(end - 1) == x * a.at(end - 1) + y * b.at(end - 1)
-  }
+  if end > 0 { dot_below_of_sum(c, sum, x, a, y, b, values, end - 1) }
 }
 
 proof fn dot_of_change(after: Vector, before: Vector, position: Size, amount: Int, values: Values) {
@@ -77,7 +74,6 @@ pub proof fn dot_unit(vector: Vector, position: Size) {
   claim vector.dot(unit(position)) == vector.at(position)
 
   end = max(unit(position).numerators.size, position + 1)
-  dot_past_the_end(vector, unit(position), end)
   dot_below_unit(vector, position, end)
 }
 
@@ -95,8 +91,6 @@ pub proof fn dot_mix(vector: Vector, x: Int, a: Values, y: Int, b: Values) {
   mixed = mix(x, a, y, b, 1)
   end = max(mixed.numerators.size, max(a.numerators.size, b.numerators.size))
   dot_past_the_end(vector, mixed, end)
-  dot_past_the_end(vector, a, end)
-  dot_past_the_end(vector, b, end)
   dot_below_mix(vector, x, a, y, b, end)
 }
 
@@ -105,11 +99,4 @@ proof fn dot_below_mix(vector: Vector, x: Int, a: Values, y: Int, b: Values, end
     == x * vector.dot_below(a, end) + y * vector.dot_below(b, end)
 
   if end > 0 { dot_below_mix(vector, x, a, y, b, end - 1) }
-}
-
-pub proof fn dot_zero(vector: Vector, values: Values) {
-  require vector.is_zero()
-  claim vector.dot(values) == 0
-
-  dot_of_sum(1, vector, 0, vector, 0, vector, values)
 }
