@@ -71,27 +71,58 @@ There are three ways to say what may be measured. Endpoints are `:any_two(nodes)
 
 ## How far you can trust it
 
+A *solution* is any rational values for the edges that give the measured totals. The proofs cover
+every call that ends with an answer or a failure. They don't rule out a panic, say nothing about time,
+and rely on the claims of Stet's `big` and standard library.
+
+A `Permitted` keeps a few of the routes that you permit, in `permitted.routes`, to stand for the rest.
+Below, those are its *kept routes*.
+
 **Proved**
-- A cleared edge is sound, and a culprit is faulty, in every choice of faulty edges that explains the
-  probes.
+- A survey's measurements always have a solution. `record` and `Survey.of` accept measurements exactly
+  when that stays true. For a route whose total is already known, this uses the first check below.
 - `record` adds just the measurement that it's given, and one that it refuses leaves the list of
   measurements as it was.
+- `value` and `predict` give none only if two solutions differ on that edge or route.
+- `suggest` gives a kept route that adds information: the edges can be changed so that its total
+  differs and no measured total does. It gives none only if no kept route would.
+- Each route from `plan` is a kept route, and adds information even after all the plan's others are
+  measured. Once they all are, no kept route has more to tell.
+- If two edges are called inseparable, one can gain and the other lose with no change in the total of
+  any measured or kept route. `never_crossed` and `never_pinned` are exact for those routes.
+- `Permitted.only` keeps only routes that you gave it, and their totals settle all the others that you
+  gave it. So with it, the last three points hold for all that you permitted. With endpoints, that
+  step is only tested.
+- A route from `graph.route` or `graph.route_along` has the nodes or edges that you asked for, and
+  follows the graph's edges in directions that they allow.
+- A cleared edge is sound, and a culprit is faulty, in every choice of faulty edges that explains the
+  probes.
+- Every edge on a route that passed is cleared, and every edge that's the only one left on a route
+  that failed is a culprit. The suspects and the untested edges are exact too. Probes are never
+  accepted if one failed on edges that are all cleared.
 
 **Checked on every call,** by checks that are proved to accept only true answers. A bug in the search
-could cause a panic or a missed answer, but couldn't break these.
-- A value from `value`, `predict` or `runs` is the same in every solution of the measurements, and the
-  measurements that its combination names are enough to force it.
-- A route from `suggest` adds information: the edges can be changed so that its total differs and no
-  measured total does.
-- The measurements in a `Contradiction`, or the probes in a `ProbeConflict`, can't all be true.
+could cause a panic, but couldn't break these.
+- A value from `value`, `predict` or `runs` is the same in every solution, and the measurements that
+  its combination names are enough to force it. Their routes, times their weights, add up edge by edge
+  to the divisor times the route. Their totals add up to the divisor times the value.
+- The measurements in a `Contradiction` can't all be true. Their routes, times their weights, cancel
+  edge by edge, and their totals add up to `mismatch`, which isn't 0.
+- The probes in a `ProbeConflict` can't all be true.
+- The routes that `Permitted.between` keeps follow the graph, join your endpoints and never turn
+  straight back. Those of `simple_paths_between` also never revisit a node, except to end at the start.
 
-**Only tested,** against dense elimination and exhaustive search on small random graphs
-- Nothing is missed: every value and run that's pinned down, every contradiction, every cleared edge
-  and culprit, and a suggestion whenever there is one.
-- A combination's weights and divisor add up to its route, edge by edge.
+A route, an edge number or a `Permitted` that doesn't fit the graph is refused at run time, by a panic.
+
+**Only tested,** by examples, and against dense elimination and exhaustive search on small random graphs
+- The kept routes of `between` and `simple_paths_between` stand for all the routes between your
+  endpoints. If one were missed, `suggest` and `plan` could stop early, and `blind_spots` list too much.
+- A suggested route is as short as it can be, and no plan has fewer routes.
+- `runs` finds every finest run, and `blind_spots` finds every pair of inseparable edges.
 - A contradiction or a conflict has no member to spare.
-- Suggested routes are permitted, and are as short as they can be.
-- All of `plan` and `blind_spots`, and the lists of suspects and untested edges.
+- A valid route or list of endpoints is accepted, `max_steps` limits the search, and a `Permitted` for
+  another graph is noticed.
+- Fractions are in lowest terms, and the text that each type prints is right.
 
 ## Speed
 

@@ -1,5 +1,6 @@
-// The evidence that comes with an answer, and the checks of it. Row reduction only proposes
-// answers. These checks are proved to accept only true ones, so the reduction needn't be trusted.
+// The evidence that comes with an answer, and the checks of it. Row reduction is proved to know
+// which routes are settled, but it only proposes their weights. These checks are proved to accept
+// only true answers.
 
 part proofs/evidence
 
