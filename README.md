@@ -111,6 +111,7 @@ could cause a panic, but couldn't break these.
 - The probes in a `ProbeConflict` can't all be true.
 - The routes that `Permitted.between` keeps follow the graph, join your endpoints and never turn
   straight back. Those of `simple_paths_between` also never revisit a node, except to end at the start.
+  The check for turning back is also the claim's definition of it, so that one check is only tested.
 
 A route, an edge number or a `Permitted` that doesn't fit the graph is refused at run time, by a panic.
 
