@@ -1,4 +1,5 @@
 import random
+import tasks
 import ./all_routes { enumerate, has_no_u_turn, joins, without_u_turns }
 import ./model
 import ./samples { graph_of, random_endpoints, random_graph, route_of }
@@ -83,6 +84,17 @@ test "the kept routes stand for all the turns at a busy node" (seed: Int) {
   if not graph.nodes.has("start") or not graph.nodes.has("end") { return }
   endpoints = Endpoints.pairs([("start", "end")])
   expect_stands_for(Permitted.between(graph, endpoints), without_u_turns(graph, endpoints))
+}
+
+// Fails if finding the routes takes more than this many bytes.
+fn between_within(memory: Size, graph: Graph, pairs: List<(Text, Text)>) -> Permitted {
+  tasks.isolated(limits: tasks.Limits { memory }, () => Permitted.between(graph, :pairs(pairs)))
+}
+
+test "a thousand senders to one collector fit in little memory" {
+  graph = Graph.new(List.filled_by(1_001, i => Edge.two_way("hub", "n{i}")))
+  pairs = List.filled_by(1_000, i => ("n{i + 1}", Text("n0")))
+  expect between_within(20_000_000, graph, pairs).routes.size == 1_000
 }
 
 test "a simple path leaves a cycle alone, unless it starts and ends on it" {
