@@ -2,7 +2,7 @@ import random
 import tasks
 import ./all_routes { enumerate, has_no_u_turn, joins, without_u_turns }
 import ./model
-import ./samples { graph_of, random_endpoints, random_graph, route_of }
+import ./samples { graph_of, random_endpoints, random_graph, random_pairs, route_of }
 
 fn listed(permitted: Permitted) -> List<Text> { permitted.routes.map(route => "{route}") }
 
@@ -95,6 +95,14 @@ test "a thousand senders to one collector fit in little memory" {
   graph = Graph.new(List.filled_by(1_001, i => Edge.two_way("hub", "n{i}")))
   pairs = List.filled_by(1_000, i => ("n{i + 1}", Text("n0")))
   expect between_within(20_000_000, graph, pairs).routes.size == 1_000
+}
+
+test "short routes take memory in proportion to the graph, whatever pairs are listed" (seed: Int) {
+  var rng = random.new(seed)
+  graph = Graph.new(List.filled_by(200, i => Edge.two_way("n{rng.below(i + 1)}", "n{i + 1}")))
+  pairs = random_pairs(graph, rng.below(400), edit rng)
+  permitted = between_within(12_000 * graph.edges.size, graph, pairs)
+  expect permitted.routes.is_empty() == pairs.all(((from, to)) => from == to)
 }
 
 test "a simple path leaves a cycle alone, unless it starts and ends on it" {

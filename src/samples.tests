@@ -63,3 +63,16 @@ pub fn random_endpoints(graph: Graph, edit rng: random.Rng) -> Endpoints {
     List.filled_by(rng.below(4), _ => (nodes[rng.below(nodes.size)], nodes[rng.below(nodes.size)]))
   )
 }
+
+// The starts are drawn from a few of the nodes or from all of them, and so are the ends.
+pub fn random_pairs(graph: Graph, count: Size, edit rng: random.Rng) -> List<(Text, Text)> {
+  (starts, ends) = (few_or_all_nodes(graph, edit rng), few_or_all_nodes(graph, edit rng))
+  List.filled_by(count, _ => (starts[rng.below(starts.size)], ends[rng.below(ends.size)]))
+}
+
+fn few_or_all_nodes(graph: Graph, edit rng: random.Rng) -> List<Text> {
+  var nodes = graph.nodes.keys()
+  rng.shuffle(edit nodes)
+  if rng.chance(0.5) { nodes.truncate(1 + rng.below(4)) }
+  nodes
+}
