@@ -2,7 +2,7 @@
 
 import ./arcs { Arcs }
 import ./basis { Basis }
-import ./endpoints { Endpoints }
+import ./endpoints { Endpoints, Group }
 import ./evidence { changes_none }
 import ./graph { Edge, Graph, Route, RouteError }
 import ./simple_paths { TooManyPaths }
@@ -23,11 +23,7 @@ pub fn Permitted.between(graph: Graph, endpoints: Endpoints) -> Permitted fails 
     }
   }
 
-  var basis = Basis.new(graph.edges.size), kept = List<Route>()
-  walks.visit_candidates(Arcs.of(graph), endpoints.groups(graph), (start, edges) => {
-    if basis.add(edges) { kept.push(found_route(graph, start, edges)) }
-  })
-
+  kept = search_in_passes(graph, endpoints.groups(graph))
   if not (endpoints.permit_all(kept) and kept.all(never_turns_back)) {
     panic("a search finds only permitted routes")
   }
@@ -92,6 +88,52 @@ pub fn Permitted.only(graph: Graph, routes: [Route]) -> Permitted {
 
 // Whether this was made for a graph with the same edges.
 pub fn Permitted.is_for(self, graph: Graph) -> Bool { @edges == graph.edges }
+
+// Returns routes with no U-turn that stand for all those of these groups, shortest first.
+//
+// Each group that's being searched takes memory for the whole graph, so a pass searches only some.
+// By default, `:any_two` takes one pass for up to 65,536 nodes.
+fn search_in_passes(graph: Graph, groups: [Group], groups_per_pass: Size = 32) -> List<Route> {
+  require groups_per_pass > 0
+  claim every route in result { graph.has_route(route) }
+
+  arcs = Arcs.of(graph)
+  var kept = List<Route>()
+  for searched in groups.chunks(groups_per_pass) {
+    invariant every route in kept { graph.has_route(route) }
+
+    // What the last pass kept is merged in by length, since a shorter route may now replace it.
+    var earlier = replace(edit kept, []).reversed(), basis = Basis.new(graph.edges.size)
+    walks.visit_candidates(arcs, searched, (start, edges) => {
+      invariant every route in kept { graph.has_route(route) }
+      invariant every route in earlier { graph.has_route(route) }
+
+      keep_up_to(edges.size, edit earlier, edit basis, edit kept)
+      if basis.add(edges) { kept.push(found_route(graph, start, edges)) }
+    })
+
+    keep_up_to(Size.max_items(), edit earlier, edit basis, edit kept)
+  }
+
+  kept
+}
+
+// Takes the routes of up to this length off the end of `longest_first`, and keeps those that add to
+// the basis.
+fn keep_up_to(
+  length: Size,
+  edit longest_first: List<Route>,
+  edit basis: Basis,
+  edit kept: List<Route>,
+) {
+  claim every route in longest_first { (old longest_first).has(route) }
+  claim every route in kept { (old kept).has(route) or (old longest_first).has(route) }
+
+  while longest_first.last() is some(next) and next.edges.size <= length {
+    route = longest_first.remove(longest_first.size - 1)
+    if basis.add(route.edges) { kept.push(route) }
+  }
+}
 
 // Whether a route never crosses an edge and then comes straight back. Going round a loop twice
 // isn't turning back.

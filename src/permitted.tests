@@ -58,6 +58,15 @@ test "the kept routes are permitted, and stand for all that make no U-turn" (see
   expect_stands_for(permitted, without_u_turns(graph, endpoints))
 }
 
+test "a search that takes several passes loses no route, and keeps the shortest" (seed: Int) {
+  var rng = random.new(seed)
+  graph = random_graph(edit rng)
+  endpoints = Endpoints.pairs(random_pairs(graph, rng.below(8), edit rng))
+  routes = search_in_passes(graph, endpoints.groups(graph), 1 + rng.below(2))
+  expect routes.all(route => joins(endpoints, route) and has_no_u_turn(route))
+  expect_stands_for(Permitted { routes, edges: graph.edges }, without_u_turns(graph, endpoints))
+}
+
 // The search skips most turns at a node with over three ways in or out, which few small graphs
 // have.
 test "the kept routes stand for all the turns at a busy node" (seed: Int) {
