@@ -114,6 +114,15 @@ test "short routes take memory in proportion to the graph, whatever pairs are li
   expect permitted.routes.is_empty() == pairs.all(((from, to)) => from == to)
 }
 
+// A search of the whole graph for each sender would run past the test's limit.
+test "many senders to one collector cost no more than the other way round" {
+  graph = Graph.new(List.filled_by(30_001, i => Edge.two_way("hub", "n{i}")))
+  inward = List.filled_by(30_000, i => ("n{i + 1}", Text("n0")))
+  outward = inward.map(((from, to)) => (to, from))
+  pairs = each(outward, inward, inward + outward)
+  expect Permitted.between(graph, :pairs(pairs)).routes.size == 30_000
+}
+
 test "a simple path leaves a cycle alone, unless it starts and ends on it" {
   graph = graph_of("A-X X-B X>Y Y>X")
   expect listed(Permitted.simple_paths_between(graph, :any_two(["A", "B"]))) == ["A > X > B"]
