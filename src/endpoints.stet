@@ -41,6 +41,17 @@ pub data Group { starts: List<Size>, ends: List<Size> }
 // Returns a few groups that together permit exactly what these endpoints do, since a search can
 // cover a whole group at once.
 internal fn Endpoints.groups(self, graph: Graph) -> List<Group> fails RouteError {
+  by_start = @groups_by_start(graph)
+  :pairs(pairs) = self else return by_start
+  by_end = Endpoints.pairs(pairs.map(((from, to)) => (to, from))).groups_by_start(graph)
+  forward = join_starts(by_start)
+  backward = join_starts(by_end).map(group => Group { starts: group.ends, ends: group.starts })
+  if forward.size <= backward.size { forward } else { backward }
+}
+
+// Like `groups`, but for a search that takes one start at a time. There may be many groups, but
+// each start is in only a few.
+internal fn Endpoints.groups_by_start(self, graph: Graph) -> List<Group> fails RouteError {
   match self {
     :any_two(names) => split_by_bits(Set.of(names.map(name => number_of(graph, name))).keys())
     :pairs(pairs) => {
@@ -52,6 +63,16 @@ internal fn Endpoints.groups(self, graph: Graph) -> List<Group> fails RouteError
       ends_by_start.map((start, ends) => Group { starts: [start], ends: ends.keys() })
     }
   }
+}
+
+// Makes one group of all those that have the same ends.
+fn join_starts(groups: [Group]) -> List<Group> {
+  var starts_by_ends = Map<List<Size>, List<Size>>()
+  for group in groups {
+    starts_by_ends.get_or_insert(group.ends.sorted(), []).extend(group.starts)
+  }
+
+  starts_by_ends.map((ends, starts) => Group { starts, ends })
 }
 
 // Any two positions in `nodes` differ in some bit. So splitting the list by each bit in turn puts

@@ -49,7 +49,7 @@ pub fn Permitted.simple_paths_between(
   }
 
   var basis = Basis.new(graph.edges.size), kept = List<Route>()
-  for found in simple_paths.find_all(Arcs.of(graph), endpoints.groups(graph), max_steps) {
+  for found in simple_paths.find_all(Arcs.of(graph), endpoints.groups_by_start(graph), max_steps) {
     if basis.add(found.edges) { kept.push(found_route(graph, found.start, found.edges)) }
   }
 

@@ -58,6 +58,15 @@ test "the kept routes are permitted, and stand for all that make no U-turn" (see
   expect_stands_for(permitted, without_u_turns(graph, endpoints))
 }
 
+test "pairs that are searched together keep the routes of each, and no others" (seed: Int) {
+  var rng = random.new(seed)
+  graph = random_graph(edit rng)
+  endpoints = Endpoints.pairs(random_pairs(graph, rng.below(20), edit rng))
+  permitted = Permitted.between(graph, endpoints)
+  expect permitted.routes.all(route => joins(endpoints, route) and has_no_u_turn(route))
+  expect_stands_for(permitted, without_u_turns(graph, endpoints))
+}
+
 test "a search that takes several passes loses no route, and keeps the shortest" (seed: Int) {
   var rng = random.new(seed)
   graph = random_graph(edit rng)
