@@ -6,7 +6,7 @@ part proofs/basis
 import big { Integer }
 import ./fraction { divide_exactly, gcd }
 import ./values { Values, crossings, mix, unit }
-import ./vector { Vector, dot_mix, dot_unit }
+import ./vector { Vector, dot_mix, dot_single, dot_unit }
 
 // `edges` is the sum of the routes that were added, each multiplied by its entry in `sources`. No
 // other row has the edge `pivot`, and this row's entry for it is positive.
@@ -87,6 +87,35 @@ pub fn Basis.spans(self, route: [Size]) -> Bool {
   claim result == not @leaves_open(route)
 
   @remainder(route, @match_pivots(route)).is_zero()
+}
+
+// Leaves out the edges that are pinned down by themselves. What's left adds the same information as
+// the whole route, and is often far quicker to reduce.
+pub fn Basis.without_pinned(self, route: [Size]) -> List<Size> {
+  claim every shift: Values {
+    if @allows(shift) { shift.along(result) == shift.along(route) }
+  }
+
+  var rest = List<Size>()
+  for at, edge in route {
+    invariant every shift: Values {
+      if @allows(shift) { shift.along(rest) == shift.along(route[..at]) }
+    }
+
+    if not @is_pinned(edge) { rest.push(edge) }
+  }
+
+  rest
+}
+
+fn Basis.is_pinned(self, edge: Size) -> Bool {
+  claim every shift: Values {
+    if result and @allows(shift) { shift.at(edge) == 0 }
+  } by {
+    if result and @pivot_row[edge] is some(row) { dot_single(@rows[row].edges, edge, shift) }
+  }
+
+  @pivot_row[edge] is some(row) and @rows[row].edges.entries.size == 1
 }
 
 // Writes a route as a combination of those that were added, if it is one. It uses only routes for

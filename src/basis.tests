@@ -32,6 +32,7 @@ test "a basis agrees with dense elimination" (drawn: List<List<SmallEdge>>) {
     route = edges.map(edge => Size(edge))
     is_settled = model.settles(routes, route, 5)
     expect basis.spans(route) == is_settled
+    expect basis.without_pinned(route) == route.filter(edge => not model.settles(routes, [edge], 5))
     expect basis.add(route, routes.size) == not is_settled
     routes.push(route)
   }

@@ -109,7 +109,7 @@ fn search_in_passes(graph: Graph, groups: [Group], groups_per_pass: Size = 32) -
       invariant every route in earlier { graph.has_route(route) }
 
       keep_up_to(edges.size, edit earlier, edit basis, edit kept)
-      if basis.add(edges) { kept.push(found_route(graph, start, edges)) }
+      if basis.add(basis.without_pinned(edges)) { kept.push(found_route(graph, start, edges)) }
     })
 
     keep_up_to(Size.max_items(), edit earlier, edit basis, edit kept)

@@ -61,7 +61,14 @@ fn run(network: Network, edit rng: random.Rng) {
   delays = graph.edges.map(_ => rng.below(1_000_000))
   var start = Clock.monotonic()
 
-  permitted = Permitted.between(graph, :any_two(network.endpoints))
+  ends = network.endpoints
+  _ = Permitted.between(graph, :pairs(ends.map(end => (end, ends[0]))))
+  lap(edit start, "Permitted.between, from every endpoint to one")
+  pair_count = min(ends.size - 1, 50)
+  _ = Permitted.between(graph, :pairs(List.filled_by(pair_count, i => (ends[i], ends[i + 1]))))
+  lap(edit start, "Permitted.between, for {pair_count} unrelated pairs")
+
+  permitted = Permitted.between(graph, :any_two(ends))
   lap(edit start, "Permitted.between")
   plan = Survey.new(graph).plan(permitted)
   lap(edit start, "plan: {plan.size} routes")

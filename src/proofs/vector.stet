@@ -100,3 +100,13 @@ proof fn dot_below_mix(vector: Vector, x: Int, a: Values, y: Int, b: Values, end
 
   if end > 0 { dot_below_mix(vector, x, a, y, b, end - 1) }
 }
+
+// A vector with one entry sees only the value at that position.
+pub proof fn dot_single(vector: Vector, position: Size, values: Values) {
+  require vector.entries.size == 1, vector.at(position) != 0
+  claim vector.dot(values) == vector.at(position) * values.at(position)
+
+  prove every other: Size { other == position or vector.at(other) == 0 }
+
+  dot_of_change(vector, Vector.zero(), position, vector.at(position), values)
+}
