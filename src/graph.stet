@@ -27,9 +27,19 @@ pub Route is Shown {
   fn text(self) -> Text { @nodes.join(" > ") }
 }
 
+// Whether this route has the same nodes and edges as `whole` does from this position on.
+pub spec fn Route.starts_at(self, from: Int, whole: Route) -> Bool {
+  to = from + @edges.size
+  0 <= from
+    and to <= whole.edges.size
+    and @edges == whole.edges[from..to]
+    and @nodes == whole.nodes[from..to + 1]
+}
+
 // Returns the stretch from `nodes[from]` to `nodes[to]`.
 pub fn Route.between(self, from: Size, to: Size) -> Route {
   require from < to <= @edges.size
+  claim result.starts_at(from, self) and result.edges.size == to - from
 
   Route { nodes: copy @nodes[from..to + 1], edges: copy @edges[from..to] }
 }

@@ -117,6 +117,13 @@ pub fn Survey.runs(self) -> List<Run> {
       and run.inference.adds_up(run.route.edges, @measurements)
   }
 
+  // The nodes that a run is shown with are those that its edges join.
+  claim every run in result {
+    any measurement in @measurements {
+      any from in 0..measurement.route.edges.size { run.route.starts_at(from, measurement.route) }
+    }
+  }
+
   shift = @basis.shift(edge => Int(splitmix.mix(u64(edge + 1)) >> 1))
   var runs = List<Run>(), seen = Set<List<Size>>()
   for measurement in @measurements {
