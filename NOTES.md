@@ -4,12 +4,22 @@
 - **May a value be negative?** The spec speaks of delays, but asks only for exact reduction. So a
   solution is any rational values that give the totals. If A-B takes 5 and A-B-C takes 3, then B-C
   gets -2, with the combination that shows it, and that isn't a contradiction. Nor does a total of
-  0 pin its edges to 0. Every value that's given also holds if delays can't be negative.
+  0 pin its edges to 0. Every value that's given also holds if delays can't be negative. But if they
+  can't, such measurements should be refused, and a path inside one that took 0 shouldn't be suggested.
 - **May a suggested path pass a node twice?** The spec doesn't say, so the caller chooses. The usual
   choice allows it, but not turning straight back along an edge. That can be answered exactly on a
-  large graph, which paths that never revisit a node can't.
+  large graph, which paths that never revisit a node can't. So a ping out and back along the same
+  two-way edges is never suggested, unless it's listed in `Permitted.only`. Yet where a link is two
+  one-way edges, A > X > A > X > B may be, and the blind spots assume that it can be measured.
+- **Should `runs` list pinned runs that were never travelled in one go?** It lists only stretches of
+  measured routes. After A > X > C, A > X > D and B > X > C, it leaves out B > X > D, which `predict`
+  does give.
+- **Should a route's text say which parallel edge it takes?** It shows only nodes, so a plan for two
+  links between A and B prints as A > B twice. The alternative is to print the edges' numbers too.
 - **Is there any tolerance for noise?** None: "exactly" is taken at its word, so totals that disagree
   by 1 contradict each other.
+- **How large must it go?** The spec gives no sizes. README.md lists four cases that take minutes or
+  gigabytes, and each would need a different algorithm.
 
 ## Rules that must always hold
 1. An edge, a run or a path gets a value only if every solution of my measurements agrees on it, and

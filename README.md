@@ -44,9 +44,13 @@ fn main() {
 
 ## The calls
 
-Edges, measurements and probes are numbered from 0, in the order that you gave them. Totals are whole
-numbers in a unit of your choice, and values are exact fractions. There's no allowance for noise, and
-a value may be negative.
+Edges, measurements and probes are numbered from 0, in the order that you gave them. A measurement
+that's refused doesn't use up a number: its `Contradiction` calls it by the next one, which then goes
+to the next measurement that's accepted. So look numbers up in `survey.measurements`.
+
+Totals are whole numbers in a unit of your choice, and values are exact fractions. There's no allowance
+for noise, and a value may be negative. A route prints only its nodes, so if your graph has parallel
+edges, read `route.edges` to see which to measure.
 
 | Call | What it gives |
 |-|-|
@@ -66,7 +70,7 @@ There are three ways to say what may be measured. Endpoints are `:any_two(nodes)
 | Call | The routes that it permits |
 |-|-|
 | `Permitted.between(graph, endpoints)` | All that never turn straight back along an edge. One may go round a cycle and pass a node again. |
-| `Permitted.simple_paths_between(graph, endpoints)` | All that never revisit a node. It has to list them, so on a graph with many cycles it fails with `TooManyPaths`, unless you raise `max_steps`. |
+| `Permitted.simple_paths_between(graph, endpoints)` | All that never revisit a node. It has to list them, so with many cycles or hundreds of endpoints it can fail with `TooManyPaths`, unless you raise `max_steps`. |
 | `Permitted.only(graph, routes)` | Just these, as when the network chooses the way. |
 
 ## How far you can trust it
@@ -84,6 +88,7 @@ Below, those are its *kept routes*.
 - `record` adds just the measurement that it's given, and one that it refuses leaves the list of
   measurements as it was.
 - `value` and `predict` give none only if two solutions differ on that edge or route.
+- Each of `runs` is a stretch of a measured route, with the same nodes and edges.
 - `suggest` gives a kept route that adds information: the edges can be changed so that its total
   differs and no measured total does. It gives none only if no kept route would.
 - Each route from `plan` is a kept route, and adds information even after all the plan's others are
@@ -123,12 +128,25 @@ A route, an edge number or a `Permitted` that doesn't fit the graph is refused a
 - A contradiction or a conflict has no member to spare.
 - A valid route or list of endpoints is accepted, `max_steps` limits the search, and a `Permitted` for
   another graph is noticed.
+- The memory that `Permitted.between` needs for its search doesn't grow with the graph times the pairs.
 - Fractions are in lowest terms, and the text that each type prints is right.
 
 ## Speed
 
-On networks of 10,000 edges, `Permitted.between` takes up to 3 seconds. Recording its whole plan, or
-finding every value, takes about a quarter of a second. [test/large.stet](test/large.stet) measures
-these. Long routes that overlap irregularly cost far more, since each proof then needs most of the
-measurements, with weights that are hundreds of bits long. Recording random zigzags across a grid took
-5 seconds for 480 edges, and 94 seconds for 1,012.
+These times are for networks of 10,000 edges. With a hundred endpoints spread over one,
+`Permitted.between` takes under 2 seconds, for `:any_two` or for pairs that share a start or an end.
+Recording its whole plan, or finding every value, takes about a quarter of a second.
+[test/large.stet](test/large.stet) measures these.
+
+Four things cost far more:
+- **Pairs that have little in common** each need a search of their own. On a mesh or a grid of two-way
+  edges, 1,000 took 20 seconds. On a grid of one-way edges, 100 took 100 seconds. If you mean every
+  pair of some nodes, use `:any_two`.
+- **Many long routes** take time and memory for their total length. Joining opposite corners of a grid
+  took 3 seconds, and recording the plan took 7. Joining the ends of a ladder took 1 GB for 3,000
+  edges, and over 5 GB for 10,000.
+- **Long routes that overlap irregularly** need most of the measurements in each proof, with weights
+  that are hundreds of bits long. Recording random zigzags across a grid took 5 seconds for 480 edges,
+  and 94 seconds for 1,012.
+- **Calling `suggest` for every route** takes minutes, since each call starts afresh. `plan` gives the
+  same routes in under a tenth of a second.
