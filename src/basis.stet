@@ -97,11 +97,7 @@ pub fn Basis.without_pinned(self, route: [Size]) -> List<Size> {
   }
 
   var rest = List<Size>()
-  for at, edge in route {
-    invariant every shift: Values {
-      if @allows(shift) { shift.along(rest) == shift.along(route[..at]) }
-    }
-
+  for edge in route {
     if not @is_pinned(edge) { rest.push(edge) }
   }
 

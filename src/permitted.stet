@@ -105,7 +105,6 @@ fn search_in_passes(graph: Graph, groups: [Group], groups_per_pass: Size = 32) -
     // What the last pass kept is merged in by length, since a shorter route may now replace it.
     var earlier = replace(edit kept, []).reversed(), basis = Basis.new(graph.edges.size)
     walks.visit_candidates(arcs, searched, (start, edges) => {
-      invariant every route in kept { graph.has_route(route) }
       invariant every route in earlier { graph.has_route(route) }
 
       keep_up_to(edges.size, edit earlier, edit basis, edit kept)

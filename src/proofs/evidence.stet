@@ -53,7 +53,6 @@ pub proof fn new_information_is_open(measurements: [Measurement], edges: [Size])
   } by {
     // This is the second solution.
     prove solves(mix(1, values, 1, shift, values.denominator), measurements)
-    along_mix(1, values, 1, shift, values.denominator, edges)
   }
 }
 

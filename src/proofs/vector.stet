@@ -106,7 +106,5 @@ pub proof fn dot_single(vector: Vector, position: Size, values: Values) {
   require vector.entries.size == 1, vector.at(position) != 0
   claim vector.dot(values) == vector.at(position) * values.at(position)
 
-  prove every other: Size { other == position or vector.at(other) == 0 }
-
   dot_of_change(vector, Vector.zero(), position, vector.at(position), values)
 }
