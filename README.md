@@ -128,12 +128,12 @@ A route, an edge number or a `Permitted` that doesn't fit the graph is refused a
 - A contradiction or a conflict has no member to spare.
 - A valid route or list of endpoints is accepted, `max_steps` limits the search, and a `Permitted` for
   another graph is noticed.
-- The memory that `Permitted.between` needs for its search doesn't grow with the graph times the pairs.
+- `Permitted.between` fits in memory with many pairs, and is quick if they share a start or an end.
 - Fractions are in lowest terms, and the text that each type prints is right.
 
 ## Speed
 
-These times are for networks of 10,000 edges. With a hundred endpoints spread over one,
+These times are for networks of 10,000 edges. With a hundred endpoints spread over a mesh or a grid,
 `Permitted.between` takes under 2 seconds, for `:any_two` or for pairs that share a start or an end.
 Recording its whole plan, or finding every value, takes about a quarter of a second.
 [test/large.stet](test/large.stet) measures these.
@@ -143,8 +143,8 @@ Four things cost far more:
   edges, 1,000 took 20 seconds. On a grid of one-way edges, 100 took 100 seconds. If you mean every
   pair of some nodes, use `:any_two`.
 - **Many long routes** take time and memory for their total length. Joining opposite corners of a grid
-  took 3 seconds, and recording the plan took 7. Joining the ends of a ladder took 1 GB for 3,000
-  edges, and over 5 GB for 10,000.
+  took 3 seconds, and recording the plan took 7. Surveying a ladder from its two ends took 1 GB for
+  3,000 edges, and over 5 GB for 10,000.
 - **Long routes that overlap irregularly** need most of the measurements in each proof, with weights
   that are hundreds of bits long. Recording random zigzags across a grid took 5 seconds for 480 edges,
   and 94 seconds for 1,012.
