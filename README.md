@@ -69,7 +69,7 @@ There are three ways to say what may be measured. Endpoints are `:any_two(nodes)
 
 | Call | The routes that it permits |
 |-|-|
-| `Permitted.between(graph, endpoints)` | All that never turn straight back along an edge. One may go round a cycle and pass a node again. |
+| `Permitted.between(graph, endpoints)` | All that never turn straight back, as A > X > A does, whichever edges it uses. One may go round a loop or a cycle of three or more nodes, and pass a node again. |
 | `Permitted.simple_paths_between(graph, endpoints)` | All that never revisit a node. It has to list them, so with many cycles or hundreds of endpoints it can fail with `TooManyPaths`, unless you raise `max_steps`. |
 | `Permitted.only(graph, routes)` | Just these, as when the network chooses the way. |
 
@@ -115,8 +115,9 @@ could cause a panic, but couldn't break these.
   edge by edge, and their totals add up to `mismatch`, which isn't 0.
 - The probes in a `ProbeConflict` can't all be true.
 - The routes that `Permitted.between` keeps follow the graph, join your endpoints and never turn
-  straight back. Those of `simple_paths_between` also never revisit a node, except to end at the start.
-  The check for turning back is also the claim's definition of it, so that one check is only tested.
+  straight back. Those of `simple_paths_between` follow the graph, join your endpoints, never come
+  straight back along the same edge, and never revisit a node, except to end at the start. The two
+  checks for coming back are also the claims' definitions of it, so those checks are only tested.
 
 A route, an edge number or a `Permitted` that doesn't fit the graph is refused at run time, by a panic.
 

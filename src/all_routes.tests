@@ -14,10 +14,15 @@ pub fn joins(endpoints: Endpoints, route: Route) -> Bool {
   }
 }
 
+// A U-turn goes from a node to a different node, and its very next edge returns to the first.
 pub fn has_no_u_turn(route: Route) -> Bool {
-  every i in 1..route.edges.size {
-    route.edges[i - 1] != route.edges[i] or route.nodes[i - 1] == route.nodes[i]
+  for at in 2..route.nodes.size {
+    if route.nodes[at - 2..=at] is [first, second, third] and first != second and third == first {
+      return false
+    }
   }
+
+  true
 }
 
 // Every route that passes `is_allowed` at each step, a length at a time, until there are `enough`.
@@ -35,10 +40,11 @@ pub fn enumerate(graph: Graph, enough: Size, is_allowed: fn(Route) -> Bool) -> L
   routes
 }
 
-// Whether a route visits no node twice, except that it may end where it began.
+// Whether a route visits no node twice, except that it may end where it began. It never uses an
+// edge twice, so it can go out and straight back only by two different edges.
 pub fn is_simple(route: Route) -> Bool {
   size = route.edges.size
-  has_no_u_turn(route)
+  Set.of(route.edges).size == size
     and Set.of(route.nodes[..size]).size == size
     and Set.of(route.nodes[1..]).size == size
 }

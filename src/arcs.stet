@@ -25,8 +25,11 @@ pub fn Arcs.reversed(self) -> Arcs {
   indexed(@all.map(arc => Arc { edge: arc.edge, from: arc.to, to: arc.from }), @leaving.size)
 }
 
-// Whether these arcs are the two directions of one edge.
-pub fn Arcs.is_u_turn(self, a: Size, b: Size) -> Bool { a != b and @all[a].edge == @all[b].edge }
+// Whether `next` leads straight back to the node that `last` left, by any edge. A loop never
+// leaves.
+pub fn Arcs.is_u_turn(self, last: Size, next: Size) -> Bool {
+  @all[last].from != @all[last].to and @all[next].to == @all[last].from
+}
 
 fn indexed(take all: List<Arc>, node_count: Size) -> Arcs {
   var leaving = List.filled(node_count, List<Size>())

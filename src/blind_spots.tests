@@ -1,5 +1,6 @@
 import random
 import ./all_routes
+import ./endpoints { Endpoints }
 import ./model
 import ./permitted { Permitted }
 import ./samples { graph_of, random_endpoints, random_graph, random_route, route_of }
@@ -26,6 +27,41 @@ test "edges that can be told apart may still never get values" {
   survey = Survey.new(graph_of("A>X B>X X>C X>D"))
   expect survey.blind_spots(Permitted.between(survey.graph, :any_two(["A", "B", "C", "D"])))
     == BlindSpots { inseparable: [], never_crossed: [], never_pinned: [0, 1, 2, 3] }
+}
+
+fn planned(survey: Survey, permitted: Permitted) -> List<Text> {
+  survey.plan(permitted).map(route => "{route}")
+}
+
+test "links of two one-way edges are surveyed without bouncing" {
+  (spur, never_crossed) = each(("", List<Size>()), (" X>Z Z>X", [4, 5]))
+  var survey = Survey.new(graph_of("A>X X>A X>B B>X{spur}"))
+  permitted = Permitted.between(survey.graph, :any_two(["A", "B"]))
+  expect planned(survey, permitted).sorted() == ["A > X > B", "B > X > A"]
+  expect survey.blind_spots(permitted).inseparable == [[0, 2], [1, 3]]
+  expect survey.blind_spots(permitted).never_crossed == never_crossed
+
+  // A bounce can still be recorded, predicted and listed.
+  bounce = route_of(survey.graph, "A X A X B")
+  expect survey.plan(Permitted.only(survey.graph, [bounce])) == [bounce]
+  survey.record(bounce, 7)
+  expect survey.predict(bounce).map(it => "{it}") == "7 = m0"
+}
+
+test "parallel edges to a dead end are never crossed" {
+  survey = Survey.new(graph_of("A-X X-B X-Y X-Y"))
+  permitted = Permitted.between(survey.graph, :pairs([("A", "B")]))
+  expect planned(survey, permitted) == ["A > X > B"]
+  expect survey.blind_spots(permitted).never_crossed == [2, 3]
+}
+
+test "a ping out and back by another edge is a simple path, but turns straight back" {
+  survey = Survey.new(graph_of("A>X X>A"))
+  endpoints = Endpoints.pairs([("A", "A")])
+  permitted = Permitted.between(survey.graph, endpoints)
+  expect survey.suggest(permitted) is none
+  expect survey.blind_spots(permitted).never_crossed == [0, 1]
+  expect planned(survey, Permitted.simple_paths_between(survey.graph, endpoints)) == ["A > X > A"]
 }
 
 // Measures a few routes of a random graph.

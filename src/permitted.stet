@@ -14,8 +14,9 @@ import ./walks
 // information, one of `routes` that's at least as short would too.
 pub type Permitted { pub readonly routes: List<Route>, edges: List<Edge> }
 
-// Permits every route between these endpoints that never turns straight back along an edge. A route
-// may pass through other endpoints, and may go round a cycle and pass a node again.
+// Permits every route between these endpoints that never turns straight back, by the same edge or
+// by another. A route may pass through other endpoints, and may go round a loop or a cycle of three
+// or more nodes, and pass a node again.
 pub fn Permitted.between(graph: Graph, endpoints: Endpoints) -> Permitted fails RouteError {
   claim if succeeds {
     every route in result.routes {
@@ -43,7 +44,7 @@ pub fn Permitted.simple_paths_between(
     every route in result.routes {
       graph.has_route(route)
         and endpoints.permit(route)
-        and never_turns_back(route)
+        and never_retraces_an_edge(route)
         and never_revisits(route)
     }
   }
@@ -54,7 +55,7 @@ pub fn Permitted.simple_paths_between(
   }
 
   if not (endpoints.permit_all(kept)
-      and kept.all(route => never_turns_back(route) and never_revisits(route))) {
+      and kept.all(route => never_retraces_an_edge(route) and never_revisits(route))) {
     panic("a search finds only permitted routes")
   }
 
@@ -134,9 +135,16 @@ fn keep_up_to(
   }
 }
 
-// Whether a route never crosses an edge and then comes straight back. Going round a loop twice
-// isn't turning back.
+// Whether a route never goes from one node to another and then straight back to the first.
 fn never_turns_back(route: Route) -> Bool {
+  every i in 1..route.edges.size {
+    route.nodes[i - 1] == route.nodes[i] or route.nodes[i + 1] != route.nodes[i - 1]
+  }
+}
+
+// Whether a route never crosses an edge and then comes straight back along that same edge. Going
+// round a loop twice isn't coming back.
+fn never_retraces_an_edge(route: Route) -> Bool {
   every i in 1..route.edges.size {
     route.edges[i - 1] != route.edges[i] or route.nodes[i - 1] == route.nodes[i]
   }

@@ -30,11 +30,24 @@ test "routes join different endpoints, and follow one-way edges" {
 }
 
 test "a route may go round a cycle, and back to its start if that pair is listed" {
-  graph = graph_of("A-X X-B X>Y Y>X")
+  graph = graph_of("A-X X-B X>Y Y>Z Z>X")
   expect listed(Permitted.between(graph, :pairs([("A", "B")])))
-    == ["A > X > B", "A > X > Y > X > B"]
+    == ["A > X > B", "A > X > Y > Z > X > B"]
   expect listed(Permitted.between(graph, :pairs([("A", "A")])))
-    == ["A > X > Y > X > A", "A > X > Y > X > Y > X > A"]
+    == ["A > X > Y > Z > X > A", "A > X > Y > Z > X > Y > Z > X > A"]
+}
+
+test "a route may go round a loop, once or more" {
+  graph = graph_of("A-X X-B X-X")
+  expect listed(Permitted.between(graph, :pairs([("A", "B")]))) == ["A > X > B", "A > X > X > B"]
+  expect listed(Permitted.between(graph, :pairs([("A", "A")])))
+    == ["A > X > X > A", "A > X > X > X > A"]
+}
+
+test "a route never turns straight back, however the link was entered" {
+  graph = graph_of("A-X X-B " + each("X-Y", "X>Y Y>X", "X-Y X-Y", "X-Y Y>X", "X-Y X>Y"))
+  expect listed(Permitted.between(graph, :pairs([("A", "B")]))) == ["A > X > B"]
+  expect listed(Permitted.between(graph, :pairs([("A", "A"), ("X", "X")]))).is_empty()
 }
 
 test "a busy node's turns are all accounted for" {
@@ -197,8 +210,13 @@ test "the checks of a search's routes refuse those that aren't permitted" {
   expect Endpoints.pairs([("A", "C"), ("A", "A")]).permit_all([out, round])
   expect not Endpoints.pairs([("C", "A")]).permit_all([out])
 
-  expect never_turns_back(route_of(graph, "A D D D A"))
-  expect not never_turns_back(route_of(graph, each("A B A", "C A B A", "A B A D")))
+  (looped, retraced) =
+    (route_of(graph, "A D D D A"), route_of(graph, each("A B A", "C A B A", "A B A D")))
+  expect never_turns_back(looped) and never_retraces_an_edge(looped)
+  expect not never_turns_back(retraced) and not never_retraces_an_edge(retraced)
+
+  bounced = graph_of(each("A>B B>A", "A-B A-B")).route_along("A", [0, 1])
+  expect not never_turns_back(bounced) and never_retraces_an_edge(bounced)
   expect never_revisits(out) and never_revisits(round)
   expect not never_revisits(route_of(graph, each("A B C A D", "D A B C A", "A D D")))
 }

@@ -1,4 +1,5 @@
-// Finds a short list of routes that stands for all those that never make a U-turn.
+// Finds a short list of routes that stands for all those that never make a U-turn, which is to go
+// to another node and straight back.
 //
 // A turn is a way into a node and a way out of it. Its candidate is the shortest route that makes
 // that turn. Any route is the sum of its own turns' candidates, less the shortest route through
@@ -16,9 +17,11 @@ type Search { previous: List<Size?>, ways: List<List<Way>> }
 // `way_in` and `way_out` are the arcs of the turn. One is none if the route starts or ends there.
 type Candidate { group: Size, way_in: Size?, way_out: Size?, length: Int }
 
-// At a busy node, not every turn is needed. If neither of a turn's ways is among the three
-// shortest, then some of those, a and b, make no U-turn in (in, out) = (in, b) + (a, out) - (a, b).
-const ways_to_pair_with = 3
+// At a busy node, not every turn is needed. Its leaders are its shortest ways from three different
+// nodes, since parallel arcs all make the same U-turns. If neither of a turn's ways is a leader,
+// then some leaders a and b, which are no longer than those ways, make no U-turn in
+// (in, out) = (in, b) + (a, out) - (a, b).
+const max_leaders = 3
 
 // Calls `visit` with each candidate's first node and edges, shortest first.
 pub fn visit_candidates(arcs: Arcs, groups: [Group], visit: fn(Size, [Size])) {
@@ -28,7 +31,7 @@ pub fn visit_candidates(arcs: Arcs, groups: [Group], visit: fn(Size, [Size])) {
 
   var candidates = List<Candidate>()
   for group in 0..groups.size {
-    add_turns(edit candidates, arcs, group, forward[group], backward[group])
+    add_turns(edit candidates, arcs, backward_arcs, group, forward[group], backward[group])
   }
 
   candidates.sort_by_int(candidate => candidate.length)
@@ -42,13 +45,19 @@ pub fn visit_candidates(arcs: Arcs, groups: [Group], visit: fn(Size, [Size])) {
 fn search(arcs: Arcs, roots: [Size]) -> Search {
   var previous = List<Size?>.filled(arcs.all.size, none)
   var ways = List.filled(arcs.leaving.size, List<Way>())
+  var is_finished = List.filled(arcs.leaving.size, false)
   var is_reached = List.filled(arcs.all.size, false), queue = Deque<(Size, Way)>()
   for root in roots { queue.push_back((root, Way { arc: none, length: 0 })) }
   while queue.pop_front() is some((node, way)) {
     ways[node].push(way)
 
-    // The first way in can't take at most one arc, and the second can take that one.
-    if ways[node].size > 2 { continue }
+    // The first way in can take any arc but those back to where it came from. The next that comes
+    // from somewhere else can take those.
+    if ways[node].size > 1 {
+      if is_finished[node] or way.comes_from(arcs) == ways[node][0].comes_from(arcs) { continue }
+      is_finished[node] = true
+    }
+
     for next in arcs.leaving[node] {
       if is_reached[next] or (way.arc is some(last) and arcs.is_u_turn(last, next)) { continue }
       is_reached[next] = true
@@ -59,6 +68,8 @@ fn search(arcs: Arcs, roots: [Size]) -> Search {
 
   Search { previous, ways }
 }
+
+fn Way.comes_from(self, arcs: Arcs) -> Size? { arcs.all[try @arc].from }
 
 // The arcs from `last` back to a root.
 fn Search.trace(self, last: Size?) -> List<Size> {
@@ -74,19 +85,17 @@ fn Search.trace(self, last: Size?) -> List<Size> {
 fn add_turns(
   edit candidates: List<Candidate>,
   arcs: Arcs,
+  backward_arcs: Arcs,
   group: Size,
   forward: Search,
   backward: Search,
 ) {
   for node, ways_in in forward.ways {
     ways_out = backward.ways[node]
-    for rank, way_in in ways_in {
-      partners = if rank < ways_to_pair_with {
-        ways_out
-      } else {
-        ways_out.first_items(ways_to_pair_with)
-      }
-
+    leaders_in = leaders(arcs, ways_in)
+    leaders_out = leaders(backward_arcs, ways_out)
+    for way_in in ways_in {
+      partners = if leaders_in.has(way_in) { ways_out } else { leaders_out }
       for way_out in partners {
         if not gives_new_route(arcs, forward, way_in, way_out) { continue }
         length = way_in.length + way_out.length
@@ -94,6 +103,17 @@ fn add_turns(
       }
     }
   }
+}
+
+// The first few of a node's ways that come from different nodes.
+fn leaders(arcs: Arcs, ways: [Way]) -> List<Way> {
+  var found = List<Way>()
+  for way in ways {
+    if found.size == max_leaders { break }
+    if found.all(leader => leader.comes_from(arcs) != way.comes_from(arcs)) { found.push(way) }
+  }
+
+  found
 }
 
 fn gives_new_route(arcs: Arcs, forward: Search, way_in: Way, way_out: Way) -> Bool {
