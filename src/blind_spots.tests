@@ -3,7 +3,9 @@ import ./all_routes
 import ./endpoints { Endpoints }
 import ./model
 import ./permitted { Permitted }
-import ./samples { graph_of, random_endpoints, random_graph, random_route, route_of }
+import ./samples {
+  graph_of, random_bundles, random_endpoints, random_graph, random_route, route_of,
+}
 import ./survey { Survey }
 
 test "edges in a row can't be told apart, unless a measurement ends between them" {
@@ -97,6 +99,14 @@ test "blind spots agree with the ranks of all the routes" (seed: Int) {
 test "blind spots agree with all the routes that make no U-turn" (seed: Int) {
   var rng = random.new(seed)
   survey = random_survey(edit rng)
+  endpoints = random_endpoints(survey.graph, edit rng)
+  allowed = all_routes.without_u_turns(survey.graph, endpoints)
+  expect_blind_spots(survey, Permitted.between(survey.graph, endpoints), allowed)
+}
+
+test "blind spots agree with all the routes through bundles of parallel edges" (seed: Int) {
+  var rng = random.new(seed)
+  survey = Survey.new(random_bundles(edit rng))
   endpoints = random_endpoints(survey.graph, edit rng)
   allowed = all_routes.without_u_turns(survey.graph, endpoints)
   expect_blind_spots(survey, Permitted.between(survey.graph, endpoints), allowed)

@@ -2,7 +2,9 @@ import random
 import tasks
 import ./all_routes { enumerate, has_no_u_turn, joins, without_u_turns }
 import ./model
-import ./samples { graph_of, random_endpoints, random_graph, random_pairs, route_of }
+import ./samples {
+  graph_of, random_bundles, random_endpoints, random_graph, random_pairs, route_of,
+}
 
 fn listed(permitted: Permitted) -> List<Text> { permitted.routes.map(route => "{route}") }
 
@@ -115,6 +117,40 @@ test "the kept routes stand for all the turns at a busy node" (seed: Int) {
   if not graph.nodes.has("start") or not graph.nodes.has("end") { return }
   endpoints = Endpoints.pairs([("start", "end")])
   expect_stands_for(Permitted.between(graph, endpoints), without_u_turns(graph, endpoints))
+}
+
+test "parallel edges into a node don't hide a later way in that can turn back along them" {
+  // Only B's third way in, which is its loop, may go on to A.
+  graph = graph_of("A>A A>B A>B B>A B>B")
+  endpoints = Endpoints.pairs([("A", "B")])
+  permitted = Permitted.between(graph, endpoints)
+  expect permitted.routes.last()?.nodes == ["A", "B", "B", "A", "A", "B"]
+  expect_stands_for(permitted, without_u_turns(graph, endpoints))
+}
+
+test "parallel edges at a busy node don't crowd out its other turns" {
+  // X's four shortest ways in are from P, and so are its four shortest ways out.
+  graph = graph_of("A>P P>B P>X P>X P>X P>X X>P X>P X>P X>P A>Q Q>R R>X X>S S>T T>B")
+  endpoints = Endpoints.pairs([("A", "B")])
+  permitted = Permitted.between(graph, endpoints)
+  expect permitted.routes.map(route => route.edges.size) == [2, 5, 5, 5, 5, 5, 5, 5, 5, 6]
+  expect_stands_for(permitted, without_u_turns(graph, endpoints))
+}
+
+test "the kept routes stand for all the turns among many parallel edges" (seed: Int) {
+  var rng = random.new(seed)
+  graph = random_bundles(edit rng)
+  endpoints = random_endpoints(graph, edit rng)
+  permitted = Permitted.between(graph, endpoints)
+  expect permitted.routes.all(route => joins(endpoints, route) and has_no_u_turn(route))
+  expect_stands_for(permitted, without_u_turns(graph, endpoints))
+}
+
+// Trying every turn at X would take 100 million candidates.
+test "thousands of parallel edges at one node fit in little memory" {
+  graph =
+    Graph.new(List.filled_by(20_000, i => Edge.two_way("X", if i % 2 == 0 { "A" } else { "B" })))
+  expect between_within(50_000_000, graph, [("A", "B")]).routes.size == 19_999
 }
 
 // Fails if finding the routes takes more than this many bytes.

@@ -26,6 +26,26 @@ pub fn random_graph(edit rng: random.Rng) -> Graph {
   }))
 }
 
+// A small graph in which a hub has a bundle of parallel edges to each of a few other nodes.
+pub fn random_bundles(edit rng: random.Rng) -> Graph {
+  spoke_count = 2 + rng.below(3)
+  one_way_chance = F64(rng.below(3)) / 2.0
+  var links = List<(Text, Text)>()
+  for spoke in 1..=spoke_count {
+    links.grow_by(if rng.chance(0.5) { 1 } else { 2 + rng.below(4) }, ("n0", "n{spoke}"))
+  }
+
+  for _ in 0..rng.below(5) {
+    links.push(("n{rng.below(spoke_count + 2)}", "n{rng.below(spoke_count + 2)}"))
+  }
+
+  rng.shuffle(edit links)
+  Graph.new(links.map(((a, b)) => {
+    (from, to) = if rng.chance(0.5) { (a, b) } else { (b, a) }
+    Edge { from, to, is_two_way: not rng.chance(one_way_chance) }
+  }))
+}
+
 // The edges that can be taken from a node, and where each leads.
 pub fn exits(graph: Graph, node: Str) -> List<(Size, Text)> {
   var found = List<(Size, Text)>()
