@@ -35,6 +35,20 @@ fn mesh(edge_count: Size, is_two_way: Bool, edit rng: random.Rng) -> Network {
   Network { name, edges, endpoints: some_nodes(node_count, edit rng) }
 }
 
+// Enters each link as two one-way edges, and has an endpoint for every 25 of those.
+fn paired(network: Network, edit rng: random.Rng) -> Network {
+  var edges = List<Edge>()
+  for link in network.edges {
+    edges.push(Edge.one_way(link.from, link.to))
+    edges.push(Edge.one_way(link.to, link.from))
+  }
+
+  var endpoints = Graph.new(network.edges).nodes.keys()
+  rng.shuffle(edit endpoints)
+  endpoints.truncate(max(edges.size / 25, 2))
+  Network { name: "paired {network.name}", edges, endpoints }
+}
+
 fn line(edge_count: Size) -> Network {
   edges = List.filled_by(edge_count, i => Edge.two_way("n{i}", "n{i + 1}"))
   Network { name: "line", edges, endpoints: ["n0", "n{edge_count / 3}", "n{edge_count}"] }
@@ -113,5 +127,10 @@ fn main() -> u8 {
   run(mesh(edge_count, true, edit rng), edit rng)
   run(mesh(edge_count, false, edit rng), edit rng)
   run(grid(edge_count, edit rng), edit rng)
+  link_count = edge_count.ceil_div(2)
+  for links in [mesh(link_count, true, edit rng), grid(link_count, edit rng)] {
+    run(paired(links, edit rng), edit rng)
+  }
+
   0
 }
