@@ -49,8 +49,8 @@ that's refused doesn't use up a number: its `Contradiction` calls it by the next
 to the next measurement that's accepted. So look numbers up in `survey.measurements`.
 
 Totals are whole numbers in a unit of your choice, and values are exact fractions. There's no allowance
-for noise, and a value may be negative. A route prints only its nodes, so if your graph has parallel
-edges, read `route.edges` to see which to measure.
+for noise, and a value may be negative. A route prints its nodes, and adds an edge's number wherever
+several edges lead from one node to the next, as in `A > B (edge 1) > C`.
 
 | Call | What it gives |
 |-|-|

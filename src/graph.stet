@@ -18,13 +18,25 @@ fn Edge.leads_to(self, node: Str) -> Str? {
 
 // A path through a graph, which may use an edge more than once, as a round trip does. It crosses
 // `edges[i]` between `nodes[i]` and `nodes[i + 1]`.
-pub type Route { pub readonly nodes: List<Text>, pub readonly edges: List<Size> }
-  where edges.size > 0, nodes.size == edges.size + 1
+pub type Route {
+  pub readonly nodes: List<Text>,
+  pub readonly edges: List<Size>,
+  has_parallel: List<Bool>,  // For each step, whether another edge leads the same way.
+} where edges.size > 0, nodes.size == edges.size + 1, has_parallel.size == edges.size
 
 pub Route is Equal
 
+// Shows an edge's number where the nodes don't say which to take, as in "A > B (edge 1) > C".
 pub Route is Shown {
-  fn text(self) -> Text { @nodes.join(" > ") }
+  fn text(self) -> Text {
+    var text = copy @nodes[0]
+    for i, edge in @edges {
+      text.add(" > {@nodes[i + 1]}")
+      if @has_parallel[i] { text.add(" (edge {edge})") }
+    }
+
+    text
+  }
 }
 
 // Whether this route has the same nodes and edges as `whole` does from this position on.
@@ -41,7 +53,11 @@ pub fn Route.between(self, from: Size, to: Size) -> Route {
   require from < to <= @edges.size
   claim result.starts_at(from, self) and result.edges.size == to - from
 
-  Route { nodes: copy @nodes[from..to + 1], edges: copy @edges[from..to] }
+  Route {
+    nodes: copy @nodes[from..to + 1],
+    edges: copy @edges[from..to],
+    has_parallel: copy @has_parallel[from..to],
+  }
 }
 
 pub type RouteError =
@@ -118,7 +134,8 @@ pub fn Graph.route(self, nodes: [Text]) -> Route fails RouteError {
   if nodes.size < 2 { fail :no_edges }
   var edges = List<Size>()
   for i in 1..nodes.size { edges.push(@edge(nodes[i - 1], nodes[i])) }
-  Route { nodes: copy nodes, edges }
+  has_parallel = List.filled(edges.size, false)
+  Route { nodes: copy nodes, edges, has_parallel }
 }
 
 // Returns the route that leaves `start` and crosses these edges in order. Unlike `route`, it can
@@ -138,7 +155,13 @@ pub fn Graph.route_along(self, start: Str, edges: [Size]) -> Route fails RouteEr
     nodes.push(next)
   }
 
-  Route { nodes, edges: copy edges }
+  has_parallel = @parallel_steps(nodes)
+  Route { nodes, edges: copy edges, has_parallel }
+}
+
+// For each step along these nodes, whether several edges lead that way.
+fn Graph.parallel_steps(self, nodes: [Text]) -> List<Bool> {
+  List.filled_by(nodes.size - 1, i => @edges_between[(nodes[i], nodes[i + 1])].size > 1)
 }
 
 // Whether this is a route through this graph, which one that another graph made may not be.

@@ -2,6 +2,7 @@ import random
 import sim
 import tasks
 import ./diagnosis { Diagnosis, Probe }
+import ./endpoints { Endpoints }
 import ./model
 import ./samples { graph_of, random_graph, random_route, route_of }
 
@@ -123,6 +124,25 @@ test "runs are the finest pieces that are pinned down" {
   survey.time("D E", 4)
   expect survey.runs().map(run => "{run.route}: {run.inference}")
     == ["A > B > C: 5 = m1", "D > E: 4 = m2", "C > D > E > F: 15 = m0 - m1"]
+}
+
+test "a plan and its runs say which of two parallel edges they take" {
+  var survey = Survey.new(graph_of("A-B A-B B-C"))
+  endpoints = Endpoints.pairs([("A", "C")])
+  permitted = each(
+    Permitted.between(survey.graph, endpoints),
+    Permitted.simple_paths_between(survey.graph, endpoints),
+  )
+
+  plan = survey.plan(permitted).map(route => "{route}")
+  expect plan.sorted() == ["A > B (edge 0) > C", "A > B (edge 1) > C"]
+  expect survey.suggest(permitted).map(route => "{route}") == plan[0]
+  expect survey.blind_spots(permitted).never_pinned == [0, 1, 2]
+
+  survey.record(survey.graph.route_along("A", [1, 2]), 9)
+  survey.time("B C", 4)
+  expect survey.runs().map(run => "{run.route}: {run.inference.value}")
+    == ["A > B (edge 1): 5", "B > C: 4"]
 }
 
 // A scrambled shift almost never gives two positions the same running sum by chance, so this passes
