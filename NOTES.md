@@ -39,6 +39,9 @@ None.
 - Where more than one edge can be taken from a step's first node to its second, a route's text follows
   the second with the edge's number, as in "A > B (edge 1) > C". Those are exactly the steps that
   `graph.route` refuses because several edges lead that way.
+- A route that another graph built is accepted if its steps fit. Suggestions, plans and runs print it
+  for the survey's graph. The route itself, also in `survey.measurements`, prints for the graph that
+  built it, and two routes that print differently aren't equal.
 - A probe fails exactly when its route has a faulty edge, and any number of edges may be faulty. So an
   edge stays a suspect even if a culprit already explains its route's failure.
 - It's the caller's mistake, and a panic, to pass a route, an edge number or a `Permitted` that doesn't

@@ -159,6 +159,15 @@ pub fn Graph.route_along(self, start: Str, edges: [Size]) -> Route fails RouteEr
   Route { nodes, edges: copy edges, has_parallel }
 }
 
+// Returns a route that fits this graph as this graph would have built it. The graph that did build
+// it may have had other parallel edges.
+internal fn Graph.adopt(self, take route: Route) -> Route {
+  claim result.nodes == old route.nodes and result.edges == old route.edges
+
+  route.has_parallel = @parallel_steps(route.nodes)
+  route
+}
+
 // For each step along these nodes, whether several edges lead that way.
 fn Graph.parallel_steps(self, nodes: [Text]) -> List<Bool> {
   List.filled_by(nodes.size - 1, i => @edges_between[(nodes[i], nodes[i + 1])].size > 1)

@@ -66,7 +66,9 @@ pub fn Permitted.simple_paths_between(
 // allow(slow-guard): checking a route takes less time than reducing it.
 pub fn Permitted.only(graph: Graph, routes: [Route]) -> Permitted {
   require routes.all(route => graph.has_route(route))
-  claim every route in result.routes { routes.has(route) }
+  claim every route in result.routes {
+    any given in routes { given.nodes == route.nodes and given.edges == route.edges }
+  }
 
   // The routes that are left out would tell nothing more.
   claim every shift: Values {
@@ -81,7 +83,7 @@ pub fn Permitted.only(graph: Graph, routes: [Route]) -> Permitted {
       if basis.allows(shift) { changes_none(shift, shortest_first[..done]) }
     }
 
-    if basis.add(route.edges) { kept.push(route) }
+    if basis.add(route.edges) { kept.push(graph.adopt(route)) }
   }
 
   Permitted { routes: kept, edges: graph.edges }

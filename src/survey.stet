@@ -130,7 +130,7 @@ pub fn Survey.runs(self) -> List<Run> {
     for (from, to) in @pinned_stretches(measurement.route.edges, shift) {
       edges = measurement.route.edges[from..to]
       if seen.has(edges.reversed()) or not seen.add(edges) { continue }
-      route = measurement.route.between(from, to)
+      route = @graph.adopt(measurement.route.between(from, to))
       inference = @infer(route.edges) else panic("the stretch is pinned down")
       runs.push(Run { route, inference })
     }

@@ -145,6 +145,18 @@ test "a plan and its runs say which of two parallel edges they take" {
     == ["A > B (edge 1): 5", "B > C: 4"]
 }
 
+test "plans and runs print for the survey's graph, whichever graph built the routes" {
+  (single, double) = (graph_of("A-B B-C"), graph_of("A-B B-C A-B"))
+  (builder, surveyed, expected) =
+    each((single, double, "A > B (edge 0) > C"), (double, single, "A > B > C"))
+  route = builder.route_along("A", [0, 1])
+  var survey = Survey.new(surveyed)
+  expect survey.plan(Permitted.only(surveyed, [route])).map(it => "{it}") == [expected]
+
+  survey.record(route, 9)
+  expect survey.runs().map(run => "{run.route}") == [expected]
+}
+
 // A scrambled shift almost never gives two positions the same running sum by chance, so this passes
 // one that gives them all the same.
 test "a stretch isn't taken as pinned just because a shift adds up to 0 along it" {
