@@ -100,6 +100,9 @@ Below, those are its *kept routes*.
   step is only tested.
 - A route from `graph.route` or `graph.route_along` has the nodes or edges that you asked for, and
   follows the graph's edges in directions that they allow.
+- A route that you build, a kept route and a run are marked to show an edge's number at exactly the
+  steps where several edges lead that way. So its nodes and those numbers fit no other route through
+  the graph. Turning the marks into text is only tested.
 - A cleared edge is sound, and a culprit is faulty, in every choice of faulty edges that explains the
   probes.
 - Every edge on a route that passed is cleared, and every edge that's the only one left on a route

@@ -52,6 +52,9 @@ pub spec fn Route.starts_at(self, from: Int, whole: Route) -> Bool {
 pub fn Route.between(self, from: Size, to: Size) -> Route {
   require from < to <= @edges.size
   claim result.starts_at(from, self) and result.edges.size == to - from
+  claim every edges: List<Edge> {
+    if @is_marked_for(edges) { result.is_marked_for(edges) }
+  }
 
   Route {
     nodes: copy @nodes[from..to + 1],
@@ -91,10 +94,54 @@ pub type Graph {
     every number in numbers { joins(@edges, number, from, to) }
   }
 
+  // Every edge is listed for each way that it leads, and only once.
+  claim every number, edge in @edges {
+    is_listed(@edges_between, number, edge.from, edge.to)
+      and (not edge.is_two_way or is_listed(@edges_between, number, edge.to, edge.from))
+  }
+
+  claim every _, numbers in @edges_between { numbers.size > 0 and is_ascending(numbers) }
+
+spec fn is_ascending(numbers: [Size]) -> Bool {
+  every i in 1..numbers.size { numbers[i - 1] < numbers[i] }
+}
+
+spec fn is_listed(
+  edges_between: Map<(Text, Text), List<Size>>,
+  number: Size,
+  from: Text,
+  to: Text,
+) -> Bool {
+  edges_between.get((from, to)) is some(numbers) and numbers.has(number)
+}
+
+// Whether more than one edge can be taken from one node to the other.
+pub spec fn several_join(edges: [Edge], from: Str, to: Str) -> Bool {
+  any a in 0..edges.size {
+    any b in 0..a { joins(edges, a, from, to) and joins(edges, b, from, to) }
+  }
+}
+
+// Whether a route is marked to show an edge's number at just the steps where several lead that way.
+pub spec fn Route.is_marked_for(self, edges: [Edge]) -> Bool {
+  every i, is_marked in @has_parallel { is_marked == several_join(edges, @nodes[i], @nodes[i + 1]) }
+}
+
 // Whether the edge with this number can be taken from one node to the other.
 pub spec fn joins(edges: [Edge], number: Int, from: Str, to: Str) -> Bool {
   edge = edges.get(number) else return false
   (edge.from == from and edge.to == to) or (edge.is_two_way and edge.from == to and edge.to == from)
+}
+
+// What a route shows is enough to say which edges it takes.
+pub proof fn shown_steps_name_the_edges(graph: Graph, a: Route, b: Route) {
+  require graph.has_route(a), a.is_marked_for(graph.edges), graph.has_route(b)
+  require a.nodes == b.nodes
+  require every i, is_marked in a.has_parallel {
+    if is_marked { a.edges[i] == b.edges[i] }
+  }
+
+  claim a.edges == b.edges
 }
 
 // Makes a graph whose nodes are the ones that these edges name.
@@ -103,6 +150,15 @@ pub fn Graph.new(take edges: List<Edge>) -> Graph {
 
   var nodes = Set<Text>(), edges_between = Map<(Text, Text), List<Size>>()
   for number, edge in edges {
+    invariant every earlier, it in edges[..number] {
+      is_listed(edges_between, earlier, it.from, it.to)
+        and (not it.is_two_way or is_listed(edges_between, earlier, it.to, it.from))
+    }
+
+    invariant every _, numbers in edges_between {
+      is_ascending(numbers) and every listed in numbers { listed < number }
+    }
+
     nodes.add(edge.from)
     nodes.add(edge.to)
     edges_between.get_or_insert((edge.from, edge.to), []).push(number)
@@ -116,7 +172,11 @@ pub fn Graph.new(take edges: List<Edge>) -> Graph {
 
 // Returns the number of the one edge that leads from `from` to `to`.
 pub fn Graph.edge(self, from: Str, to: Str) -> Size fails RouteError {
-  claim if succeeds { joins(@edges, result, from, to) }
+  claim if succeeds {
+    joins(@edges, result, from, to) and not several_join(@edges, from, to)
+  }
+
+  claim if fails :several_edges(_, _) { several_join(@edges, from, to) }
 
   for node in [from, to] {
     if not @nodes.has(node) { fail :unknown_node(node) }
@@ -130,6 +190,7 @@ pub fn Graph.edge(self, from: Str, to: Str) -> Size fails RouteError {
 // Returns the route that visits these nodes in order.
 pub fn Graph.route(self, nodes: [Text]) -> Route fails RouteError {
   claim if succeeds { @has_route(result) and result.nodes == nodes }
+  claim if succeeds { result.is_marked_for(@edges) }
 
   if nodes.size < 2 { fail :no_edges }
   var edges = List<Size>()
@@ -144,6 +205,8 @@ pub fn Graph.route_along(self, start: Str, edges: [Size]) -> Route fails RouteEr
   claim if succeeds {
     @has_route(result) and result.nodes[0] == start and result.edges == edges
   }
+
+  claim if succeeds { result.is_marked_for(@edges) }
 
   if edges.is_empty() { fail :no_edges }
   if not @nodes.has(start) { fail :unknown_node(start) }
@@ -163,6 +226,7 @@ pub fn Graph.route_along(self, start: Str, edges: [Size]) -> Route fails RouteEr
 // it may have had other parallel edges.
 internal fn Graph.adopt(self, take route: Route) -> Route {
   claim result.nodes == old route.nodes and result.edges == old route.edges
+  claim result.is_marked_for(@edges)
 
   route.has_parallel = @parallel_steps(route.nodes)
   route
@@ -170,6 +234,9 @@ internal fn Graph.adopt(self, take route: Route) -> Route {
 
 // For each step along these nodes, whether several edges lead that way.
 fn Graph.parallel_steps(self, nodes: [Text]) -> List<Bool> {
+  claim result.size == nodes.size - 1
+  claim every i, is_marked in result { is_marked == several_join(@edges, nodes[i], nodes[i + 1]) }
+
   List.filled_by(nodes.size - 1, i => @edges_between[(nodes[i], nodes[i + 1])].size > 1)
 }
 

@@ -13,6 +13,7 @@ import ./walks
 // other one is a combination of those that are no longer than it. So if a permitted route would add
 // information, one of `routes` that's at least as short would too.
 pub type Permitted { pub readonly routes: List<Route>, edges: List<Edge> }
+  claim every route in @routes { route.is_marked_for(@edges) }
 
 // Permits every route between these endpoints that never turns straight back, by the same edge or
 // by another. A route may pass through other endpoints, and may go round a loop or a cycle of three
@@ -98,17 +99,19 @@ pub fn Permitted.is_for(self, graph: Graph) -> Bool { @edges == graph.edges }
 // By default, `:any_two` takes one pass for up to 65,536 nodes.
 fn search_in_passes(graph: Graph, groups: [Group], groups_per_pass: Size = 32) -> List<Route> {
   require groups_per_pass > 0
-  claim every route in result { graph.has_route(route) }
+  claim every route in result { graph.has_route(route) and route.is_marked_for(graph.edges) }
 
   arcs = Arcs.of(graph)
   var kept = List<Route>()
   for searched in groups.chunks(groups_per_pass) {
-    invariant every route in kept { graph.has_route(route) }
+    invariant every route in kept { graph.has_route(route) and route.is_marked_for(graph.edges) }
 
     // What the last pass kept is merged in by length, since a shorter route may now replace it.
     var earlier = replace(edit kept, []).reversed(), basis = Basis.new(graph.edges.size)
     walks.visit_candidates(arcs, searched, (start, edges) => {
-      invariant every route in earlier { graph.has_route(route) }
+      invariant every route in earlier {
+        graph.has_route(route) and route.is_marked_for(graph.edges)
+      }
 
       keep_up_to(edges.size, edit earlier, edit basis, edit kept)
       if basis.add(basis.without_pinned(edges)) { kept.push(found_route(graph, start, edges)) }
@@ -170,7 +173,7 @@ fn never_revisits(route: Route) -> Bool {
 }
 
 fn found_route(graph: Graph, start: Size, edges: [Size]) -> Route {
-  claim graph.has_route(result)
+  claim graph.has_route(result) and result.is_marked_for(graph.edges)
 
   graph.route_along(graph.nodes.key_at(start), edges) catch _ {
     panic("a search follows the edges")

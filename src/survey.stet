@@ -124,6 +124,9 @@ pub fn Survey.runs(self) -> List<Run> {
     }
   }
 
+  // Each shows an edge's number where this graph has several.
+  claim every run in result { run.route.is_marked_for(@graph.edges) }
+
   shift = @basis.shift(edge => Int(splitmix.mix(u64(edge + 1)) >> 1))
   var runs = List<Run>(), seen = Set<List<Size>>()
   for measurement in @measurements {
