@@ -126,20 +126,24 @@ A route, an edge number or a `Permitted` that doesn't fit the graph is refused a
 
 **Only tested,** by examples, and against dense elimination and exhaustive search on small random graphs
 - The kept routes of `between` and `simple_paths_between` stand for all the routes between your
-  endpoints. If one were missed, `suggest` and `plan` could stop early, and `blind_spots` list too much.
+  endpoints, also at a busy node with many parallel edges. If one were missed, `suggest` and `plan`
+  could stop early, and `blind_spots` list too much.
 - A suggested route is as short as it can be, and no plan has fewer routes.
 - `runs` finds every finest run, and `blind_spots` finds every pair of inseparable edges.
 - A contradiction or a conflict has no member to spare.
 - A valid route or list of endpoints is accepted, `max_steps` limits the search, and a `Permitted` for
   another graph is noticed.
 - `Permitted.between` fits in memory with many pairs, and is quick if they share a start or an end.
-- Fractions are in lowest terms, and the text that each type prints is right.
+- Fractions are in lowest terms, the text that each type prints is right, and different routes never
+  print alike if the nodes' names are plain words.
 
 ## Speed
 
 These times are for networks of 10,000 edges. With a hundred endpoints spread over a mesh or a grid,
 `Permitted.between` takes under 2 seconds, for `:any_two` or for pairs that share a start or an end.
 Recording its whole plan, or finding every value, takes about a quarter of a second.
+With links that are pairs of one-way edges, and any two of 400 endpoints spread over the network, the
+plan and the blind spots take under a second, `Permitted.between` included.
 [test/large.stet](test/large.stet) measures these.
 
 Four things cost far more:
