@@ -1,31 +1,46 @@
 # Notes
 
 ## Open questions about the spec
-None.
+- Does "builds unchanged" cover a program that takes a `Measurement` or a `Contradiction` apart by a
+  pattern that lists every field, as in `Measurement { route, total } = m`? Each record gains a field,
+  and Stet then asks for a `..` in such a pattern. Building the records, reading their fields and
+  printing them are as they were. Keeping the tolerances in a list of their own would spare the first
+  pattern, but `Survey.of(graph, survey.measurements)` would then lose them silently.
 
 ## Rules that must always hold
+A solution is any values for the edges, negative or not, that put every measured route within its
+tolerance of its total, ends included.
+
 1. An edge, a run or a path gets a value only if every solution of my measurements agrees on it, and
-   I'm given the combination that proves it. If they do all agree, I get the value.
-2. A suggested path is one that I permitted, and measuring it always tells me something new. I'm only
-   told that there's none when no permitted path would, even at a busy node with many parallel edges.
-3. Measurements that contradict each other are never accepted, and the set that I'm shown really can't
-   all be true.
+   I'm given the combination that proves it. If the measurements with tolerance 0 settle it, I get the
+   value. Where it takes tolerances to leave just one total, I get a range with equal ends.
+2. A suggested path is one that I permitted, and measuring it always tells me something new: it has no
+   range yet. I'm only told that there's none when every permitted path has a range, even at a busy
+   node with many parallel edges.
+3. Measurements that can't all be true within their tolerances are never accepted, even if every two of
+   them could be, and the set that I'm shown really can't all be true.
 4. Edges that I'm told can never be told apart can't be, by any measurement that I've made or permitted.
 5. A faulty edge is never cleared, and a sound edge is never called a culprit.
 6. No route that I'm offered from `Permitted.between` turns straight back, however I entered the links.
 7. Two routes from the same node of one graph that take different edges never print alike, so long as
    the nodes' names are plain words.
+8. If every total is within its tolerance of the truth, none is refused, and the truth lies in every
+   range that I'm given.
+9. A range is never wider than my measurements allow: some solution reaches each end.
 
 ## Other rules
-- Totals are exact, so two that disagree by 1 contradict each other. A value may be negative, which
-  isn't a contradiction, and a total of 0 doesn't pin its edges to 0.
-- A measurement that repeats what's known is accepted and gets a number. Combinations use only the
-  measurements that added information when they were recorded.
+- A total with no tolerance is exact, so two that disagree by 1 contradict each other. A value or an end
+  of a range may be negative, which isn't a contradiction, and a total of 0 doesn't pin its edges to 0.
+- A measurement that repeats what's known is accepted and gets a number. A value's combination uses
+  only the measurements with tolerance 0 that the earlier such ones didn't settle. A range's may use any.
+- The order of recording never changes a range's ends, but it may change which combination proves them.
 - One contradiction is reported at a time: the first, in the order of recording.
 - Edges can't be told apart if every measured or permitted route crosses them together, in the same
   proportion. They needn't be neighbors. Edges that no route crosses are listed separately.
-- A run is a stretch of a measured route that can't be cut into two pinned stretches. Runs may overlap.
-  `runs` lists nothing else, even where `predict` knows a route that was never travelled in one go.
+- A run is a stretch of a route measured with tolerance 0 that can't be cut into two pinned stretches.
+  Runs may overlap. `runs` lists nothing else, even where `predict` knows a route that was never
+  travelled in one go, or only with a tolerance. `stretches` chooses in the same way among all the
+  measured routes, by whether a stretch has a range.
 - A recorded route may start and end anywhere, and may turn back. `Permitted` limits only suggestions.
 - A route turns straight back when it goes from a node to a different node and its very next edge
   returns to the first, whichever edges it uses. `Permitted.between` permits exactly the routes between
@@ -45,6 +60,8 @@ None.
 - A probe fails exactly when its route has a faulty edge, and any number of edges may be faulty. So an
   edge stays a suspect even if a culprit already explains its route's failure.
 - It's the caller's mistake, and a panic, to pass a route, an edge number or a `Permitted` that doesn't
-  fit the survey's graph.
+  fit the survey's graph, or a negative tolerance.
 - The size that matters is 10,000 edges, with a few hundred endpoints and short routes. The slow cases
-  in README.md are accepted as limits.
+  in README.md are accepted as limits. There, recording a plan three times over with noise and finding
+  every edge's range takes under ten seconds. With the 1,225 shortest routes among 50 of 200 nodes,
+  recording takes under a minute, and a range under ten seconds. No answer is loosened to save time.
