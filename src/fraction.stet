@@ -27,6 +27,28 @@ pub fn Fraction.of(numerator: Int, denominator: Int = 1) -> Fraction {
   Fraction.new(Integer.from_int(numerator), Integer.from_int(denominator))
 }
 
+internal fn Fraction.whole(take number: Integer) -> Fraction {
+  Fraction { numerator: number, denominator: Integer.from_int(1) }
+}
+
+// Returns -1, 0 or 1, as this is less than, equal to or greater than `other`.
+pub fn Fraction.compare(self, other: Fraction) -> Int {
+  @numerator.mul(other.denominator).compare(other.numerator.mul(@denominator))
+}
+
+// Returns this plus `factor` times `other`.
+internal fn Fraction.add_multiple(self, other: Fraction, factor: Integer) -> Fraction {
+  added = other.numerator.mul(factor).mul(@denominator)
+  Fraction.new(@numerator.mul(other.denominator).add(added), @denominator.mul(other.denominator))
+}
+
+// Returns how many steps of size `step` lead from here to `goal`.
+internal fn Fraction.steps_to(self, goal: Integer, step: Integer) -> Fraction {
+  require not step.is_zero()
+
+  Fraction.new(goal.mul(@denominator).sub(@numerator), @denominator.mul(step))
+}
+
 // Returns none unless this is a whole number that fits in an Int.
 pub fn Fraction.to_int(self) -> Int? {
   if is_one(@denominator) { @numerator.to_int() } else { none }
