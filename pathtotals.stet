@@ -21,6 +21,7 @@ pub type RouteError = graph.RouteError
 
 pub type Survey = survey.Survey
 pub type Measurement = evidence.Measurement
+pub type Tolerance = evidence.Tolerance
 pub type Inference = evidence.Inference
 pub type Term = evidence.Term
 pub type Fraction = fraction.Fraction

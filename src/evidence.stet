@@ -9,8 +9,28 @@ import ./fraction { Fraction }
 import ./graph { Route }
 import ./values { Values, along_mix, crossings, mix }
 
+// How far a total may be from the truth, either way.
+pub type Tolerance = Int where it >= 0
+
 // The total can be in any unit. Choose one that's small enough to make it a whole number.
-pub data Measurement { route: Route, total: Int }
+pub data Measurement { route: Route, total: Int, tolerance: Tolerance = 0 }
+
+// One end of a range, or of the totals that a measurement admits.
+pub table Side | sign: Int {
+  low          | -1
+  high         | 1
+}
+
+// The lowest or the highest total that the route can really have.
+internal fn Measurement.limit(self, side: Side) -> Integer {
+  Integer.from_int(@total).add_int(side.sign * @tolerance)
+}
+
+// Returns the side on which this total is outside the tolerance, or none if it's within it.
+internal fn Measurement.side_passed_by(self, total: Fraction) -> Side? {
+  if total.compare(Fraction.whole(@limit(:low))) < 0 { return :low }
+  if total.compare(Fraction.whole(@limit(:high))) > 0 { :high } else { none }
+}
 
 // One measurement, by its number, taken `weight` times. A negative weight subtracts it.
 pub data Term { measurement: Size, weight: Integer }
@@ -19,12 +39,25 @@ pub data Term { measurement: Size, weight: Integer }
 // up to `divisor` times its `value`.
 pub data Inference { value: Fraction, terms: List<Term>, divisor: Integer }
 
-// The terms' routes cancel out, but their totals add up to `mismatch`, which isn't 0. So at least
-// one of these measurements is wrong.
-pub data Contradiction { terms: List<Term>, mismatch: Integer }
+// The terms' routes cancel out, but their totals add up to `mismatch`. That's further from 0 than
+// `allowance`, the sum of each tolerance times the size of its weight. So at least one of these
+// measurements is wrong.
+pub data Contradiction {
+  terms: List<Term>,
+  mismatch: Integer,
+  allowance: Integer = Integer.from_int(0),
+}
 
 // The numbers of the measurements that can't all be true.
 pub fn Contradiction.measurements(self) -> List<Size> { @terms.map(term => term.measurement) }
+
+// Leaves out a tolerance of 0, so that a program that gives none never sees one.
+pub Measurement is Shown {
+  fn text(self) -> Text {
+    tolerance = if @tolerance == 0 { "" } else { ", tolerance: {@tolerance}" }
+    "Measurement \{ route: {@route}, total: {@total}{tolerance} }"
+  }
+}
 
 pub Inference is Shown {
   fn text(self) -> Text {
@@ -34,7 +67,10 @@ pub Inference is Shown {
 }
 
 pub Contradiction is Shown {
-  fn text(self) -> Text { "{formula(@terms)} should be 0, but is {@mismatch}" }
+  fn text(self) -> Text {
+    expected = if @allowance.is_zero() { "0" } else { "within {@allowance} of 0" }
+    "{formula(@terms)} should be {expected}, but is {@mismatch}"
+  }
 }
 
 // Writes terms as in "m0 - 2*m3".
@@ -54,7 +90,9 @@ fn formula(terms: [Term]) -> Text {
 }
 
 pub spec fn fit(values: Values, measurement: Measurement) -> Bool {
-  values.along(measurement.route.edges) == measurement.total * values.denominator
+  (measurement.total - measurement.tolerance) * values.denominator
+    <= values.along(measurement.route.edges)
+    <= (measurement.total + measurement.tolerance) * values.denominator
 }
 
 pub spec fn solves(values: Values, measurements: [Measurement]) -> Bool {
@@ -77,7 +115,7 @@ pub spec fn solutions_differ(measurements: [Measurement], edges: [Size]) -> Bool
   }
 }
 
-// Whether these values give the totals of the measurements that `terms` names.
+// Whether these values fit the measurements that `terms` names.
 pub spec fn fit_terms(values: Values, terms: [Term], measurements: [Measurement]) -> Bool {
   every term in terms {
     term.measurement < measurements.size and fit(values, measurements[term.measurement])
@@ -126,6 +164,12 @@ pub spec fn Term.total(self, measurements: [Measurement]) -> Int {
   @weight.value() * measurement.total
 }
 
+// The term's tolerance, times the size of its weight.
+pub spec fn Term.allowance(self, measurements: [Measurement]) -> Int {
+  measurement = measurements.get(@measurement) else return 0
+  @weight.value().abs() * measurement.tolerance
+}
+
 pub spec fn weighted_crossings(terms: [Term], measurements: [Measurement], edge: Int) -> Int {
   terms.sum(term => term.crossings(measurements, edge))
 }
@@ -134,11 +178,16 @@ pub spec fn weighted_total(terms: [Term], measurements: [Measurement]) -> Int {
   terms.sum(term => term.total(measurements))
 }
 
+pub spec fn weighted_allowance(terms: [Term], measurements: [Measurement]) -> Int {
+  terms.sum(term => term.allowance(measurements))
+}
+
 // The sums that a caller would do by hand. The weighted routes make `divisor` times `edges`, edge
-// by edge, and the weighted totals make `divisor` times the value.
+// by edge, and the weighted totals make `divisor` times the value, with no tolerance.
 pub spec fn Inference.adds_up(self, edges: [Size], measurements: [Measurement]) -> Bool {
   @divisor.value() != 0
     and (every term in @terms { term.measurement < measurements.size })
+    and weighted_allowance(@terms, measurements) == 0
     and (every edge: Size {
       weighted_crossings(@terms, measurements, edge) == @divisor.value() * crossings(edges, edge)
     })
@@ -146,16 +195,19 @@ pub spec fn Inference.adds_up(self, edges: [Size], measurements: [Measurement]) 
       == @divisor.value() * @value.numerator.value()
 }
 
-// The weighted routes cancel out, edge by edge, and the weighted totals make `mismatch`.
+// The weighted routes cancel out, edge by edge, and the weighted totals make `mismatch`, which
+// the weighted tolerances don't cover.
 pub spec fn Contradiction.adds_up(self, measurements: [Measurement]) -> Bool {
-  @mismatch.value() != 0
+  @mismatch.value().abs() > @allowance.value()
     and (every term in @terms { term.measurement < measurements.size })
     and (every edge: Size { weighted_crossings(@terms, measurements, edge) == 0 })
     and weighted_total(@terms, measurements) == @mismatch.value()
+    and weighted_allowance(@terms, measurements) == @allowance.value()
 }
 
-// An equation that's being added up: each edge's value times its count makes `total`.
-type Equation { counts: Map<Size, Integer>, total: Integer }
+// An equation that's being added up: each edge's value times its count makes `total`, give or
+// take `allowance`.
+type Equation { counts: Map<Size, Integer>, total: Integer, allowance: Integer }
 
 spec fn weigh(counts: Map<Size, Integer>, values: Values) -> Int {
   counts.entry_list().sum(entry => entry.value.value() * values.at(entry.key))
@@ -166,7 +218,9 @@ spec fn count_at(counts: Map<Size, Integer>, edge: Size) -> Int {
 }
 
 spec fn Equation.holds(self, values: Values) -> Bool {
-  weigh(@counts, values) == @total.value() * values.denominator
+  (@total.value() - @allowance.value()) * values.denominator
+    <= weigh(@counts, values)
+    <= (@total.value() + @allowance.value()) * values.denominator
 }
 
 fn add_edge(edit counts: Map<Size, Integer>, edge: Size, weight: Integer) {
@@ -217,18 +271,23 @@ fn add_up(terms: [Term], measurements: [Measurement]) -> Equation {
   }
 
   claim result.total.value() == weighted_total(terms, measurements)
+  claim result.allowance.value() == weighted_allowance(terms, measurements)
 
-  var counts = Map<Size, Integer>(), total = Integer.from_int(0)
+  var counts = Map<Size, Integer>(), total = Integer.from_int(0), allowance = Integer.from_int(0)
   for term in terms {
     measurement = measurements[term.measurement]
     add_edges(edit counts, measurement.route.edges, term.weight)
     total = total.add(term.weight.mul_int(measurement.total))
+    if measurement.tolerance > 0 {
+      allowance = allowance.add(term.weight.abs().mul_int(measurement.tolerance))
+    }
   }
 
-  Equation { counts, total }
+  Equation { counts, total, allowance }
 }
 
-// Returns the total of `edges`, if the terms' routes add up to `divisor` times those edges.
+// Returns the total of `edges`, if the terms' routes add up to `divisor` times those edges, and
+// they have no tolerance.
 pub fn infer(
   edges: [Size],
   take terms: List<Term>,
@@ -242,19 +301,20 @@ pub fn infer(
 
   var sum = add_up(terms, measurements)
   add_edges(edit sum.counts, edges, divisor.neg())
-  if not cancels_out(sum.counts) { return none }
+  if not cancels_out(sum.counts) or not sum.allowance.is_zero() { return none }
   Inference { value: Fraction.new(sum.total, divisor), terms, divisor }
 }
 
-// Returns a contradiction, if the terms' routes cancel out and their totals don't.
+// Returns a contradiction, if the terms' routes cancel out and their totals don't, even within
+// their tolerances.
 pub fn refute(take terms: List<Term>, measurements: [Measurement]) -> Contradiction? {
   require terms.all(term => term.measurement < measurements.size)
   claim if result is some(contradiction) { contradiction.is_real(measurements) }
   claim if result is some(contradiction) { contradiction.adds_up(measurements) }
 
   sum = add_up(terms, measurements)
-  if not cancels_out(sum.counts) or sum.total.is_zero() { return none }
-  Contradiction { terms, mismatch: sum.total }
+  if not cancels_out(sum.counts) or sum.total.abs().compare(sum.allowance) <= 0 { return none }
+  Contradiction { terms, mismatch: sum.total, allowance: sum.allowance }
 }
 
 // Adding this shift to one solution of the measurements gives another.

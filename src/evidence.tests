@@ -34,6 +34,35 @@ test "a contradiction needs routes that cancel, and totals that don't" {
   expect refute(weighted([(0, -1), (0, 1)]), star()) is none
 }
 
+fn loose_star(tolerance: Tolerance) -> List<Measurement> {
+  star().map(measurement => Measurement { ..measurement, tolerance })
+}
+
+test "a contradiction needs a mismatch that exceeds its allowance" {
+  var measurements = loose_star(1)
+  terms = weighted([(0, 2), (3, -2)])
+  expect refute(terms, measurements).map(it => "{it}")
+    == "2*m0 - 2*m3 should be within 4 of 0, but is -6"
+
+  measurements[3].tolerance = 2
+  expect refute(terms, measurements) is none
+}
+
+test "measurements with a tolerance give no value" {
+  expect infer([0], weighted([(0, 1), (1, -1), (2, 1)]), Integer.from_int(2), loose_star(1)) is none
+}
+
+test "a measurement admits both ends of its tolerance, and nothing past them" {
+  measurement = loose_star(1)[0]
+  sides = [29, 30, 50, 51].map(tenths => measurement.side_passed_by(Fraction.of(tenths, 10)))
+  expect sides == [:low, none, none, :high]
+}
+
+test "a measurement prints its tolerance only if it has one" {
+  expect "{star()[0]}" == "Measurement \{ route: A > X > B, total: 4 }"
+  expect "{loose_star(2)[0]}" == "Measurement \{ route: A > X > B, total: 4, tolerance: 2 }"
+}
+
 test "a shift shows new information only if it changes that route alone" {
   shift = [1, -1, 1].map(n => Integer.from_int(n))
   expect shows_new_information(shift, [2, 0], star()[..2])

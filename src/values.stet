@@ -2,7 +2,7 @@
 
 // Any rational values for the edges, written over a common denominator. An edge that's past the end
 // of the list has the value 0.
-pub spec data Values { numerators: List<Int>, denominator: Int = 1 } where denominator != 0
+pub spec data Values { numerators: List<Int>, denominator: Int = 1 } where denominator > 0
 
 pub spec fn Values.at(self, edge: Int) -> Int {
   if 0 <= edge < @numerators.size { @numerators[edge] } else { 0 }
@@ -32,7 +32,7 @@ pub spec fn unit(edge: Size) -> Values {
 pub spec fn mix(x: Int, a: Values, y: Int, b: Values, denominator: Int) -> Values {
   opaque
 
-  require denominator != 0
+  require denominator > 0
   claim result.denominator == denominator
   claim every edge: Size { result.at(edge) == x * a.at(edge) + y * b.at(edge) }
 
@@ -41,7 +41,7 @@ pub spec fn mix(x: Int, a: Values, y: Int, b: Values, denominator: Int) -> Value
 }
 
 pub proof fn along_mix(x: Int, a: Values, y: Int, b: Values, denominator: Int, edges: [Size]) {
-  require denominator != 0
+  require denominator > 0
 
   about mix(x, a, y, b, denominator).along(edges)
   claim mix(x, a, y, b, denominator).along(edges) == x * a.along(edges) + y * b.along(edges)
