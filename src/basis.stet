@@ -370,7 +370,7 @@ fn Row.normalize(edit self) {
   @sources.divide(divisor)
 }
 
-fn lcm(a: Integer, b: Integer) -> Integer {
+pub fn lcm(a: Integer, b: Integer) -> Integer {
   claim if a.value() != 0 and b.value() != 0 { result.value() != 0 }
 
   a.mul(divide_exactly(b, gcd(a, b)))

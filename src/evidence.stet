@@ -8,6 +8,7 @@ import big { Integer }
 import ./fraction { Fraction }
 import ./graph { Route }
 import ./values { Values, along_mix, crossings, mix }
+import ./vector { Vector }
 
 // How far a total may be from the truth, either way.
 pub type Tolerance = Int where it >= 0
@@ -19,6 +20,10 @@ pub data Measurement { route: Route, total: Int, tolerance: Tolerance = 0 }
 pub table Side | sign: Int {
   low          | -1
   high         | 1
+}
+
+pub fn Side.opposite(self) -> Side {
+  if self == :low { :high } else { :low }
 }
 
 // The lowest or the highest total that the route can really have.
@@ -39,9 +44,13 @@ pub data Term { measurement: Size, weight: Integer }
 // up to `divisor` times its `value`.
 pub data Inference { value: Fraction, terms: List<Term>, divisor: Integer }
 
+// The terms' routes add up to `divisor` times the route that was asked about. So their totals add
+// up to `divisor` times its total, give or take `allowance`, the sum of each tolerance times the
+// size of its weight.
+pub data Combination { terms: List<Term>, divisor: Integer, allowance: Integer }
+
 // The terms' routes cancel out, but their totals add up to `mismatch`. That's further from 0 than
-// `allowance`, the sum of each tolerance times the size of its weight. So at least one of these
-// measurements is wrong.
+// their `allowance`. So at least one of these measurements is wrong.
 pub data Contradiction {
   terms: List<Term>,
   mismatch: Integer,
@@ -71,6 +80,13 @@ pub Contradiction is Shown {
     expected = if @allowance.is_zero() { "0" } else { "within {@allowance} of 0" }
     "{formula(@terms)} should be {expected}, but is {@mismatch}"
   }
+}
+
+// Lists weights, by the numbers of their measurements, in order.
+pub fn terms_of(weights: Vector) -> List<Term> {
+  var terms = weights.entries.map((measurement, weight) => Term { measurement, weight })
+  terms.sort_by_int(term => term.measurement)
+  terms
 }
 
 // Writes terms as in "m0 - 2*m3".
@@ -303,6 +319,21 @@ pub fn infer(
   add_edges(edit sum.counts, edges, divisor.neg())
   if not cancels_out(sum.counts) or not sum.allowance.is_zero() { return none }
   Inference { value: Fraction.new(sum.total, divisor), terms, divisor }
+}
+
+// Returns a combination, if the terms' routes add up to `divisor` times these edges.
+pub fn combine(
+  edges: [Size],
+  take terms: List<Term>,
+  take divisor: Integer,
+  measurements: [Measurement],
+) -> Combination? {
+  require divisor.sign() > 0, terms.all(term => term.measurement < measurements.size)
+
+  var sum = add_up(terms, measurements)
+  add_edges(edit sum.counts, edges, divisor.neg())
+  if not cancels_out(sum.counts) { return none }
+  Combination { terms, divisor, allowance: sum.allowance }
 }
 
 // Returns a contradiction, if the terms' routes cancel out and their totals don't, even within

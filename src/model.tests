@@ -67,3 +67,53 @@ pub fn Span.add(edit self, take row: List<Int>) -> Bool {
   @rows.push(row)
   true
 }
+
+// A measured route, whose total may be off by up to its tolerance.
+pub data Reading { edges: List<Size>, total: Int, tolerance: Int }
+
+// Values for the edges, over a positive denominator.
+pub data Point { numerators: List<Int>, denominator: Int }
+
+pub fn Point.along(self, route: [Size]) -> Int { route.sum(edge => @numerators[edge]) }
+
+// Tries every way to put independent routes, as many as there can be, each at one end of its
+// tolerance, and returns those that fit all the readings. There's one if there's any solution, and
+// a total that's bounded is at its lowest and highest among them.
+pub fn corners(readings: [Reading], edge_count: Size) -> List<Point> {
+  var systems: List<List<List<Int>>> = [[]]
+  full_rank = rank_of(readings.map(it => it.edges), edge_count)
+  for at, reading in readings {
+    row = counts(reading.edges, edge_count)
+    ends = Set.of([reading.total - reading.tolerance, reading.total + reading.tolerance]).keys()
+    systems += systems.flat_map(rows => ends.filter_map(end => with_equation(rows, row + [end])))
+    systems.retain(rows => rows.size + readings.size - (at + 1) >= full_rank)
+  }
+
+  systems.map(rows => solve(rows, edge_count)).filter(point => readings.all(reading => {
+    error = point.along(reading.edges) - reading.total * point.denominator
+    error.abs() <= reading.tolerance * point.denominator
+  }))
+}
+
+// Returns none if the equation's route is a combination of those in `rows`.
+fn with_equation(rows: [List<Int>], equation: [Int]) -> List<List<Int>>? {
+  var span = Span { rows: copy rows }
+  if not span.add(copy equation) { return none }
+  if span.rows[rows.size][..equation.size - 1].all(n => n == 0) { none } else { span.rows }
+}
+
+// Solves a Span's equations from the last to the first, with 0 for each edge that they leave free.
+fn solve(rows: [List<Int>], edge_count: Size) -> Point {
+  var point = Point { numerators: List.filled(edge_count, 0), denominator: 1 }
+  for row in reverse rows {
+    pivot = row.find_where(n => n != 0) else panic("no row is all zeros")
+    var rest = row[edge_count] * point.denominator
+    for edge, value in point.numerators { rest -= row[edge] * value }
+    common = rest.gcd(row[pivot]) * row[pivot].sign()
+    for edit value in point.numerators { value *= row[pivot] / common }
+    point.denominator *= row[pivot] / common
+    point.numerators[pivot] = rest / common
+  }
+
+  point
+}

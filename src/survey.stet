@@ -5,19 +5,21 @@ import splitmix
 import ./basis { Basis }
 import ./blind_spots { BlindSpots, trades }
 import ./evidence {
-  Contradiction, Inference, Measurement, Term, all_solutions_agree, changes_no_total, changes_none,
-  is_new_after_others, has_solution, is_new_information, solutions_differ, solves,
+  Contradiction, Inference, Measurement, Term, Tolerance, all_solutions_agree, changes_no_total,
+  changes_none, is_new_after_others, has_solution, is_new_information, solutions_differ, solves,
 }
 import ./fraction { Fraction }
 import ./graph { Graph, Route }
 import ./permitted { Permitted }
+import ./region { Region }
 import ./values { Values, unit }
 
 // A measurement's number is its position in `measurements`.
 pub type Survey {
   pub readonly graph: Graph,
   pub readonly measurements: List<Measurement>,
-  basis: Basis,
+  basis: Basis,     // The routes that were measured with tolerance 0.
+  region: Region?,  // This is only kept, and paid for, once a measurement has a tolerance.
 }
   // The measurements never contradict each other.
   claim has_solution(@measurements)
@@ -35,7 +37,7 @@ pub fn Survey.new(take graph: Graph) -> Survey {
 
   basis = Basis.new(graph.edges.size)
   prove solves(Values { numerators: [] }, [])
-  Survey { graph, measurements: [], basis }
+  Survey { graph, measurements: [], basis, region: none }
 }
 
 // Records all these measurements, or fails with the first contradiction among them.
@@ -49,38 +51,52 @@ pub fn Survey.of(take graph: Graph, measurements: [Measurement]) -> Survey fails
   for at, measurement in measurements {
     invariant survey.measurements == measurements[..at]
 
-    survey.record(measurement.route, measurement.total)
+    survey.record(measurement.route, measurement.total, measurement.tolerance)
   }
 
   survey
 }
 
-// Adds a measurement. If it contradicts the earlier ones, this changes nothing, and fails with a
-// set that can't all be true and has none to spare. The set ends with this measurement, under the
-// number that it would have had.
+// Adds a measurement, whose total may be off by up to `tolerance`. If it contradicts the earlier
+// ones, this changes nothing, and fails with a set that can't all be true and has none to spare.
+// The set ends with this measurement, under the number that it would have had.
 // allow(slow-guard): checking a route takes less time than reducing it.
-pub fn Survey.record(edit self, route: Route, total: Int) fails Contradiction {
+pub fn Survey.record(edit self, route: Route, total: Int, tolerance: Tolerance = 0)
+    fails Contradiction {
   require @graph.has_route(route)
-  spec offered = old @measurements + [Measurement { route, total }]
+  spec offered = old @measurements + [Measurement { route, total, tolerance }]
   claim succeeds == has_solution(offered)
   claim @measurements == if succeeds { offered } else { old @measurements }
   claim if fails Contradiction(found) { found.is_real(offered) }
   claim if fails Contradiction(found) { found.adds_up(offered) }
 
-  number = @measurements.size
+  next = Measurement { route, total, tolerance }
   expected = @infer(route.edges)
-  @measurements.push(Measurement { route, total })
-  inference = expected else {
-    proof evidence.any_total_fits(old @measurements, Measurement { route, total })
-    @basis.add(route.edges, number)
-    return
+  if expected is some(inference) and next.side_passed_by(inference.value) is not none {
+    @measurements.push(next)
+    fail refuse_last(edit @measurements, inference.terms, inference.divisor)
   }
 
-  if inference.value == Fraction.of(total) { return }
-  terms = inference.terms + [Term { measurement: number, weight: inference.divisor.neg() }]
-  found = evidence.refute(terms, @measurements) else panic("the two totals differ")
-  _ = @measurements.pop()
-  fail found
+  if tolerance > 0 and @region is none { @region = Region.of(@measurements, @graph.edges.size) }
+  @measurements.push(next)
+  if edit @region is some(region) and region.admit_last(@measurements) is some(against) {
+    fail refuse_last(edit @measurements, against.terms, against.divisor)
+  }
+
+  if tolerance == 0 and expected is none { @basis.add(route.edges, @measurements.size - 1) }
+}
+
+// Removes the last measurement, which is at odds with this combination for its route.
+fn refuse_last(
+  edit measurements: List<Measurement>,
+  terms: [Term],
+  divisor: Integer,
+) -> Contradiction {
+  last = Term { measurement: measurements.size - 1, weight: divisor.neg() }
+  found =
+    evidence.refute(terms + [last], measurements) else panic("the two totals are too far apart")
+  _ = measurements.pop()
+  found
 }
 
 // Returns an edge's value and the combination that proves it, or none if solutions differ on it.
@@ -279,8 +295,6 @@ fn Survey.infer(self, edges: [Size]) -> Inference? {
   claim if result is some(found) { found.adds_up(edges, @measurements) }
 
   expansion = try @basis.expand(edges)
-  var terms = expansion.weights.entries.map((measurement, weight) => Term { measurement, weight })
-  terms.sort_by_int(term => term.measurement)
-  evidence.infer(edges, terms, expansion.divisor, @measurements)
+  evidence.infer(edges, evidence.terms_of(expansion.weights), expansion.divisor, @measurements)
     else panic("an expansion adds up to its route")
 }

@@ -26,11 +26,7 @@ pub type Edits {
 }
 
 // A tableau that can be changed without copying it, or disturbing it.
-pub type Draft {
-  base: read Tableau,
-  pub readonly measurements: [Measurement],
-  pub readonly edits: Edits,
-}
+pub type Draft { base: read Tableau, pub readonly measurements: [Measurement], edits: Edits }
 
 pub fn Tableau.new() -> Tableau { Tableau {} }
 
@@ -89,6 +85,8 @@ pub fn rate_of(terms: [Term], move: Vector) -> Integer {
 pub fn Draft.of(base: Tableau, measurements: [Measurement]) -> Draft {
   Draft { base, measurements, edits: Edits {} }
 }
+
+pub fn Draft.into_edits(take self) -> Edits { take @edits }
 
 pub fn Draft.total(self, measurement: Size) -> read Fraction {
   @edits.totals.get(measurement) else @base.totals[measurement]

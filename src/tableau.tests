@@ -37,8 +37,7 @@ test "once a total is held, other moves leave it alone, also after the draft is 
   var draft = Draft.of(tableau, measurements)
   draft.advance(0, Fraction.of(1))
   expect draft.hold(0, 2) == [1]
-  edits = copy draft.edits
-  tableau.apply(edits)
+  tableau.apply(draft.into_edits())
 
   var later = Draft.of(tableau, measurements)
   later.advance(1, Fraction.of(1))

@@ -1,0 +1,62 @@
+// All the solutions of some measurements, of which any may have a tolerance.
+
+import ./basis { Basis, Expansion }
+import ./evidence { Combination, Measurement }
+import ./simplex
+import ./tableau { Draft, Tableau }
+
+// The measurements themselves are the survey's, which passes them in.
+pub type Region { pub readonly basis: Basis, tableau: Tableau }
+
+// The measurements must have a solution.
+pub fn Region.of(measurements: [Measurement], edge_count: Size) -> Region {
+  var region = Region { basis: Basis.new(edge_count), tableau: Tableau.new() }
+  for number in 0..measurements.size {
+    if region.admit_last(measurements[..number + 1]) is not none {
+      panic("the measurements have a solution")
+    }
+  }
+
+  region
+}
+
+// Adds the last of these measurements, unless no solution of the earlier ones fits it. Then this
+// changes nothing, and returns a combination of independent ones that keeps its total out of reach.
+pub fn Region.admit_last(edit self, measurements: [Measurement]) -> Combination? {
+  earlier = measurements[..measurements.size - 1]
+  next = measurements[earlier.size]
+  edges = next.route.edges
+  expansion = @basis.expand(edges) else {
+    @basis.add(edges, earlier.size)
+    @tableau.add_independent(next.total)
+    return none
+  }
+
+  combination = checked(edges, expansion, earlier)
+  var draft = Draft.of(@tableau, earlier), last_move: Size? = none
+  if next.side_passed_by(draft.total_of(combination.terms, combination.divisor)) is some(side) {
+    last_move = simplex.push(edit draft, combination, side.opposite(), next.limit(side))
+    if last_move is none {
+      return checked(edges, simplex.held_expansion(draft, combination), earlier)
+    }
+  }
+
+  total = draft.total_of(combination.terms, combination.divisor)
+  if next.side_passed_by(total) is not none { panic("the push reached its goal") }
+  @tableau.apply(draft.into_edits())
+  @tableau.add_combination(combination.terms, combination.divisor, total)
+
+  // Held totals stay whole numbers this way, so fractions don't grow with every measurement.
+  if last_move is some(slot) {
+    var holding = Draft.of(@tableau, measurements)
+    _ = holding.hold(slot, earlier.size)
+    @tableau.apply(holding.into_edits())
+  }
+
+  none
+}
+
+fn checked(edges: [Size], expansion: Expansion, measurements: [Measurement]) -> Combination {
+  evidence.combine(edges, evidence.terms_of(expansion.weights), expansion.divisor, measurements)
+    else panic("an expansion adds up to its route")
+}
