@@ -49,6 +49,13 @@ pub data Inference { value: Fraction, terms: List<Term>, divisor: Integer }
 // size of its weight.
 pub data Combination { terms: List<Term>, divisor: Integer, allowance: Integer }
 
+// One end of a range. The combination's totals, less its allowance for the low end or plus it for
+// the high end, add up to its divisor times `value`.
+pub data Bound { value: Fraction, combination: Combination }
+
+// The lowest and the highest total that any solution gives an edge or a route.
+pub data Range { low: Bound, high: Bound }
+
 // The terms' routes cancel out, but their totals add up to `mismatch`. That's further from 0 than
 // their `allowance`. So at least one of these measurements is wrong.
 pub data Contradiction {
@@ -69,10 +76,19 @@ pub Measurement is Shown {
 }
 
 pub Inference is Shown {
-  fn text(self) -> Text {
-    sum = formula(@terms)
-    if @divisor.to_int() == 1 { "{@value} = {sum}" } else { "{@value} = ({sum}) / {@divisor}" }
-  }
+  fn text(self) -> Text { "{@value} = {quotient(@terms, @divisor)}" }
+}
+
+pub Combination is Shown {
+  fn text(self) -> Text { quotient(@terms, @divisor) }
+}
+
+pub Bound is Shown {
+  fn text(self) -> Text { "{@value}, by {@combination}" }
+}
+
+pub Range is Shown {
+  fn text(self) -> Text { "{@low.value} to {@high.value}" }
 }
 
 pub Contradiction is Shown {
@@ -87,6 +103,10 @@ pub fn terms_of(weights: Vector) -> List<Term> {
   var terms = weights.entries.map((measurement, weight) => Term { measurement, weight })
   terms.sort_by_int(term => term.measurement)
   terms
+}
+
+fn quotient(terms: [Term], divisor: Integer) -> Text {
+  if divisor.to_int() == 1 { formula(terms) } else { "({formula(terms)}) / {divisor}" }
 }
 
 // Writes terms as in "m0 - 2*m3".
@@ -321,19 +341,22 @@ pub fn infer(
   Inference { value: Fraction.new(sum.total, divisor), terms, divisor }
 }
 
-// Returns a combination, if the terms' routes add up to `divisor` times these edges.
-pub fn combine(
+// Returns the limit that these terms put on one side of the total of `edges`, if their routes add
+// up to `divisor` times those edges.
+pub fn bound(
   edges: [Size],
+  side: Side,
   take terms: List<Term>,
   take divisor: Integer,
   measurements: [Measurement],
-) -> Combination? {
+) -> Bound? {
   require divisor.sign() > 0, terms.all(term => term.measurement < measurements.size)
 
   var sum = add_up(terms, measurements)
   add_edges(edit sum.counts, edges, divisor.neg())
   if not cancels_out(sum.counts) { return none }
-  Combination { terms, divisor, allowance: sum.allowance }
+  value = Fraction.new(sum.total.add(sum.allowance.mul_int(side.sign)), divisor)
+  Bound { value, combination: Combination { terms, divisor, allowance: sum.allowance } }
 }
 
 // Returns a contradiction, if the terms' routes cancel out and their totals don't, even within

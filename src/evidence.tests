@@ -52,6 +52,14 @@ test "measurements with a tolerance give no value" {
   expect infer([0], weighted([(0, 1), (1, -1), (2, 1)]), Integer.from_int(2), loose_star(1)) is none
 }
 
+test "a combination bounds an edge on each side, unless it adds up to something else" {
+  (halves, two) = (weighted([(0, 1), (1, -1), (2, 1)]), Integer.from_int(2))
+  expect bound([0], :low, halves, two, loose_star(2)).map(it => "{it}")
+    == "-3/2, by (m0 - m1 + m2) / 2"
+  expect bound([0], :high, halves, two, loose_star(2))?.value == Fraction.of(9, 2)
+  expect bound([1], each(Side.all), halves, two, loose_star(2)) is none
+}
+
 test "a measurement admits both ends of its tolerance, and nothing past them" {
   measurement = loose_star(1)[0]
   sides = [29, 30, 50, 51].map(tenths => measurement.side_passed_by(Fraction.of(tenths, 10)))

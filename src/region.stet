@@ -1,7 +1,7 @@
 // All the solutions of some measurements, of which any may have a tolerance.
 
 import ./basis { Basis, Expansion }
-import ./evidence { Combination, Measurement }
+import ./evidence { Bound, Combination, Measurement, Range, Side }
 import ./simplex
 import ./tableau { Draft, Tableau }
 
@@ -32,12 +32,17 @@ pub fn Region.admit_last(edit self, measurements: [Measurement]) -> Combination?
     return none
   }
 
-  combination = checked(edges, expansion, earlier)
+  combination = checked(edges, :low, expansion, earlier).combination
   var draft = Draft.of(@tableau, earlier), last_move: Size? = none
   if next.side_passed_by(draft.total_of(combination.terms, combination.divisor)) is some(side) {
     last_move = simplex.push(edit draft, combination, side.opposite(), next.limit(side))
     if last_move is none {
-      return checked(edges, simplex.held_expansion(draft, combination), earlier)
+      return checked(
+        edges,
+        side.opposite(),
+        simplex.held_expansion(draft, combination),
+        earlier,
+      ).combination
     }
   }
 
@@ -56,7 +61,30 @@ pub fn Region.admit_last(edit self, measurements: [Measurement]) -> Combination?
   none
 }
 
-fn checked(edges: [Size], expansion: Expansion, measurements: [Measurement]) -> Combination {
-  evidence.combine(edges, evidence.terms_of(expansion.weights), expansion.divisor, measurements)
+// Returns the lowest and the highest total of these edges, or none if it can be anything.
+pub fn Region.range(self, edges: [Size], measurements: [Measurement]) -> Range? {
+  start = checked(edges, :low, try @basis.expand(edges), measurements).combination
+  Range {
+    low: @furthest(edges, :low, start, measurements),
+    high: @furthest(edges, :high, start, measurements),
+  }
+}
+
+fn Region.furthest(
+  self,
+  edges: [Size],
+  side: Side,
+  start: Combination,
+  measurements: [Measurement],
+) -> Bound {
+  var draft = Draft.of(@tableau, measurements)
+  _ = simplex.push(edit draft, start, side)
+  found = checked(edges, side, simplex.held_expansion(draft, start), measurements)
+  if draft.total_of(start.terms, start.divisor) != found.value { panic("a push reaches its bound") }
+  found
+}
+
+fn checked(edges: [Size], side: Side, expansion: Expansion, measurements: [Measurement]) -> Bound {
+  evidence.bound(edges, side, evidence.terms_of(expansion.weights), expansion.divisor, measurements)
     else panic("an expansion adds up to its route")
 }

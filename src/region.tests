@@ -5,9 +5,10 @@ import random
 import sim
 import tasks
 import ./evidence { Contradiction, Term }
+import ./fraction { Fraction }
 import ./graph { Graph }
 import ./model { Reading }
-import ./samples { graph_of, random_graph, random_route, route_of }
+import ./samples { graph_of, random_bundles, random_graph, random_route, route_of }
 import ./survey { Survey }
 
 fn Survey.time(edit self, route: Str, total: Int, tolerance: Int = 0) {
@@ -18,6 +19,15 @@ fn Survey.time(edit self, route: Str, total: Int, tolerance: Int = 0) {
 fn Survey.offer(edit self, route: Str, total: Int, tolerance: Int = 0) -> Text {
   @time(route, total, tolerance) catch found { return "{found}" }
   "accepted"
+}
+
+fn Survey.range_along(self, route: Str) -> Range? { @predict_range(route_of(@graph, route)) }
+
+fn shown(range: Range?) -> Text { range.map(it => "{it}") else "unbounded" }
+
+fn proofs(range: Range?) -> List<Text> {
+  Range { low, high } = range else return []
+  ["{low.combination}", "{high.combination}"]
 }
 
 fn reading(measurement: Measurement) -> Reading {
@@ -32,7 +42,10 @@ test "a repeat is accepted if its tolerance meets all the others" {
   var survey = Survey.new(graph_of("A-B"))
   survey.time("A B", 10, 2)
   survey.time("A B", 12, 1)
+  range = survey.range(0)
+  expect shown(range) == "11 to 12" and proofs(range) == ["m1", "m0"]
   expect survey.offer("A B", 8, 1) == "m1 - m2 should be within 2 of 0, but is 4"
+  expect survey.range(0) == range
   expect survey.measurements.map(it => it.tolerance) == [2, 1]
 }
 
@@ -48,6 +61,7 @@ test "an allowance counts each tolerance by its weight" {
   var survey = Survey.new(graph_of("A-B"))
   survey.time("A B A", 21, 2)
   survey.time("A B A B", 30, 1)
+  expect shown(survey.range(0)) == "29/3 to 31/3"
   expect survey.offer("A B", 12, 1) == "m1 - 3*m2 should be within 4 of 0, but is -6"
 }
 
@@ -79,6 +93,64 @@ test "a negative tolerance is the caller's mistake" {
     var survey = Survey.new(graph_of("A-B"))
     _ = survey.offer("A B", 1, tolerance)
   }) fails _
+}
+
+test "an edge gets a range once the measured routes add up to it" {
+  var survey = Survey.new(graph_of("A-X B-X C-X"))
+  survey.time("A X B", 40, 1)
+  survey.time("B X C", 60, 1)
+  expect survey.range(0) is none
+
+  survey.time("A X C", 50, 1)
+  expect shown(survey.range(0)) == "27/2 to 33/2"
+  expect proofs(survey.range(0)) == ["(m0 - m1 + m2) / 2", "(m0 - m1 + m2) / 2"]
+  expect survey.value(each(0..3)) is none
+}
+
+test "tolerances that leave one total give a range with equal ends, and no value" {
+  var survey = Survey.new(graph_of("A-B"))
+  survey.time("A B", 10, 1)
+  survey.time("A B", 12, 1)
+  expect shown(survey.range(0)) == "11 to 11" and survey.value(0) is none
+
+  survey.time("A B", 11)
+  expect survey.value(0).map(it => "{it}") == "11 = m2"
+  expect shown(survey.range(0)) == "11 to 11"
+}
+
+test "an overlapping route narrows its edges' ranges, and they narrow its own" {
+  var survey = Survey.new(graph_of("A-B B-C"))
+  survey.time("A B", 10, 1)
+  survey.time("B C", 20, 1)
+  expect survey.time("A B C", 34, 1) fails _
+  survey.time("A B C", 32, 1)
+  expect shown(survey.range(0)) == "10 to 11" and proofs(survey.range(0)) == ["-m1 + m2", "m0"]
+  expect shown(survey.range(1)) == "20 to 21"
+  expect shown(survey.range_along("A B C")) == "31 to 32"
+}
+
+test "routes have ranges though none of their edges does" {
+  var survey = Survey.new(graph_of("A>X B>X X>C X>D"))
+  for route in ["A X C", "B X D", "A X D"] { survey.time(route, 30, 1) }
+  expect shown(survey.range_along("B X C")) == "27 to 33"
+
+  survey.time("B X C", 33, 1)
+  expect ["B X C", "A X C", "A X D"].map(route => shown(survey.range_along(route)))
+    == ["32 to 33", "30 to 31", "29 to 30"]
+  expect survey.range(each(0..4)) is none
+}
+
+test "an end may be negative, or too large for an Int" {
+  (total, tolerance, expected) = each(
+    (1, 3, "-2 to 4"),
+    (7, 0, "7 to 7"),
+    (Int.max_value(), 1, "9223372036854775806 to 9223372036854775808"),
+    (Int.min_value(), Int.max_value(), "-18446744073709551615 to -1"),
+  )
+
+  var survey = Survey.new(graph_of("A-B"))
+  survey.time("A B", total, tolerance)
+  expect shown(survey.range(0)) == expected
 }
 
 // Totals near some true delays, which are often off by a little more than their tolerances.
@@ -131,5 +203,84 @@ test "just what has a solution is accepted, and a refused set has none to spare"
     }
 
     expect not model.corners(offered, edge_count).is_empty()
+  }
+}
+
+// A survey of those measurements that are accepted.
+fn survey_of(graph: Graph, measurements: [Measurement]) -> Survey {
+  var survey = Survey.new(graph)
+  for next in measurements {
+    survey.record(next.route, next.total, next.tolerance) catch _ {}
+  }
+
+  survey
+}
+
+test "a range runs between the extreme corners, and its combinations add up" (seed: Int) {
+  var rng = random.new(seed)
+  graph = random_graph(edit rng)
+  edge_count = graph.edges.size
+  survey = survey_of(graph, random_measurements(graph, rng.below(9), edit rng))
+  readings = survey.measurements.map(reading)
+  corners = model.corners(readings, edge_count)
+  routes = survey.measurements.map(it => it.route) + [random_route(graph, edit rng)]
+  asked = routes.map(route => (route.edges, survey.predict_range(route)))
+    + List.filled_by(edge_count, edge => (List.filled(1, Size(edge)), survey.range(edge)))
+  for (edges, found) in asked {
+    expect (found is not none) == model.settles(readings.map(it => it.edges), edges, edge_count)
+    range = found else continue
+    var totals = corners.map(point => Fraction.of(point.along(edges), point.denominator))
+    totals.sort_with((a, b) => a.compare(b) < 0)
+    expect range.low.value == totals[0] and range.high.value == totals[totals.size - 1]
+
+    for (end, sign) in [(range.low, -1), (range.high, 1)] {
+      (counts, total, allowance) = sums(end.combination.terms, readings, edge_count)
+      divisor = small(end.combination.divisor)
+      expect counts == model.counts(edges, edge_count).map(count => count * divisor)
+      expect small(end.combination.allowance) == allowance
+      expect Fraction.of(total + sign * allowance, divisor) == end.value
+    }
+  }
+}
+
+// This has too many measurements for the model. A total is often at the very end of its tolerance,
+// so that many limits meet.
+test "honest totals are accepted, in any order, and each range holds the truth" (seed: Int) {
+  var rng = random.new(seed)
+  graph = random_bundles(edit rng)
+  delays = graph.edges.map(_ => rng.below(100) - 20)
+  var measurements = List.filled_by(rng.below(40), _ => {
+    (route, tolerance) = (random_route(graph, edit rng), rng.below(4) * rng.below(10))
+    error = if rng.chance(0.3) {
+      tolerance * (2 * rng.below(2) - 1)
+    } else {
+      rng.below(2 * tolerance + 1) - tolerance
+    }
+
+    Measurement { route, total: route.edges.sum(edge => delays[edge]) + error, tolerance }
+  })
+
+  survey = Survey.of(graph, measurements)
+  rng.shuffle(edit measurements)
+  shuffled = Survey.of(graph, measurements)
+  for edge, delay in delays {
+    expect shown(survey.range(edge)) == shown(shuffled.range(edge))
+    range = survey.range(edge) else continue
+    expect range.low.value.compare(Fraction.of(delay))
+      <= 0
+      <= range.high.value.compare(Fraction.of(delay))
+  }
+}
+
+test "Bland's rule gets as far as the steepest moves do" (seed: Int) {
+  var rng = random.new(seed)
+  graph = random_graph(edit rng)
+  measurements = survey_of(graph, random_measurements(graph, 20, edit rng)).measurements
+  region = Region.of(measurements, graph.edges.size)
+  range = region.range(random_route(graph, edit rng).edges, measurements) else return
+  for (end, side) in [(range.low, Side.low), (range.high, Side.high)] {
+    var draft = Draft.of(region.tableau, measurements)
+    _ = simplex.push(edit draft, end.combination, side, patience: 0)
+    expect draft.total_of(end.combination.terms, end.combination.divisor) == end.value
   }
 }

@@ -5,8 +5,9 @@ import splitmix
 import ./basis { Basis }
 import ./blind_spots { BlindSpots, trades }
 import ./evidence {
-  Contradiction, Inference, Measurement, Term, Tolerance, all_solutions_agree, changes_no_total,
-  changes_none, is_new_after_others, has_solution, is_new_information, solutions_differ, solves,
+  Bound, Combination, Contradiction, Inference, Measurement, Range, Term, Tolerance,
+  all_solutions_agree, changes_no_total, changes_none, is_new_after_others, has_solution,
+  is_new_information, solutions_differ, solves,
 }
 import ./fraction { Fraction }
 import ./graph { Graph, Route }
@@ -121,6 +122,23 @@ pub fn Survey.predict(self, route: Route) -> Inference? {
   claim if result is some(found) { found.adds_up(route.edges, @measurements) }
 
   @infer(route.edges)
+}
+
+// Returns the lowest and the highest value that an edge has in any solution, each with a
+// combination that proves it, or none if it can be anything.
+pub fn Survey.range(self, edge: Size) -> Range? {
+  require edge < @graph.edges.size
+
+  @infer_range([edge])
+}
+
+// Returns the same for a route's total. It may be narrower than its edges' ranges would suggest,
+// and may exist though none of those does.
+// allow(slow-guard): checking a route takes less time than reducing it.
+pub fn Survey.predict_range(self, route: Route) -> Range? {
+  require @graph.has_route(route)
+
+  @infer_range(route.edges)
 }
 
 // Returns the finest pieces of the measured routes that are pinned down: every stretch that has a
@@ -297,4 +315,18 @@ fn Survey.infer(self, edges: [Size]) -> Inference? {
   expansion = try @basis.expand(edges)
   evidence.infer(edges, evidence.terms_of(expansion.weights), expansion.divisor, @measurements)
     else panic("an expansion adds up to its route")
+}
+
+fn Survey.infer_range(self, edges: [Size]) -> Range? {
+  if @infer(edges) is some(inference) {
+    Inference { value, terms, divisor } = inference
+    end = Bound {
+      value,
+      combination: Combination { terms, divisor, allowance: Integer.from_int(0) },
+    }
+
+    return Range { low: end, high: end }
+  }
+
+  (try @region).range(edges, @measurements)
 }

@@ -251,7 +251,17 @@ test "a combination adds up to its route, edge by edge" (seed: Int) {
   }
 }
 
-type Call = record | predict | value | suggest | plan | blind_spots | only | diagnose
+type Call =
+  | record
+  | predict
+  | value
+  | predict_range
+  | range
+  | suggest
+  | plan
+  | blind_spots
+  | only
+  | diagnose
 
 // Makes a call on the graph A-B B-C, with arguments that were made for `other`.
 fn panics(call: Call, other: Graph) -> Bool {
@@ -266,6 +276,8 @@ fn panics(call: Call, other: Graph) -> Bool {
       :record => survey.record(route, 1) catch _ {}
       :predict => _ = survey.predict(route)
       :value => _ = survey.value(last)
+      :predict_range => _ = survey.predict_range(route)
+      :range => _ = survey.range(last)
       :suggest => _ = survey.suggest(permitted)
       :plan => _ = survey.plan(permitted)
       :blind_spots => _ = survey.blind_spots(permitted)
@@ -285,5 +297,5 @@ test "what was made for another graph is refused" {
   expect panics(call, graph_of("A-B B-C C-D"))
 
   // Here the edges' numbers all fit, so nothing else would notice.
-  expect panics(call, graph_of("A-B B-D")) == (call != :value)
+  expect panics(call, graph_of("A-B B-D")) == (call != :value and call != :range)
 }
