@@ -4,11 +4,14 @@ import big { Integer }
 import random
 import sim
 import tasks
-import ./evidence { Contradiction, Term }
+import ./evidence { Contradiction, Inference, Term }
 import ./fraction { Fraction }
 import ./graph { Graph }
 import ./model { Reading }
-import ./samples { graph_of, random_bundles, random_graph, random_route, route_of }
+import ./permitted { Permitted }
+import ./samples {
+  graph_of, random_bundles, random_endpoints, random_graph, random_route, route_of,
+}
 import ./survey { Survey }
 
 fn Survey.time(edit self, route: Str, total: Int, tolerance: Int = 0) {
@@ -99,12 +102,14 @@ test "an edge gets a range once the measured routes add up to it" {
   var survey = Survey.new(graph_of("A-X B-X C-X"))
   survey.time("A X B", 40, 1)
   survey.time("B X C", 60, 1)
+  permitted = Permitted.between(survey.graph, :any_two(["A", "B", "C"]))
   expect survey.range(0) is none
+  expect survey.suggest(permitted).map(route => "{route}") == "A > X > C"
 
   survey.time("A X C", 50, 1)
   expect shown(survey.range(0)) == "27/2 to 33/2"
   expect proofs(survey.range(0)) == ["(m0 - m1 + m2) / 2", "(m0 - m1 + m2) / 2"]
-  expect survey.value(each(0..3)) is none
+  expect survey.value(each(0..3)) is none and survey.suggest(permitted) is none
 }
 
 test "tolerances that leave one total give a range with equal ends, and no value" {
@@ -138,6 +143,17 @@ test "routes have ranges though none of their edges does" {
   expect ["B X C", "A X C", "A X D"].map(route => shown(survey.range_along(route)))
     == ["32 to 33", "30 to 31", "29 to 30"]
   expect survey.range(each(0..4)) is none
+}
+
+test "an inexact route gives no run, but counts for suggestions and blind spots" {
+  var survey = Survey.new(graph_of("A-B B-C C-D"))
+  survey.time("A B C D", 30, 2)
+  survey.time("C D", 10)
+  expect survey.runs().map(run => "{run.route}: {run.inference.value}") == ["C > D: 10"]
+
+  permitted = Permitted.between(survey.graph, :pairs([("A", "D")]))
+  expect survey.suggest(permitted) is none
+  expect survey.blind_spots(permitted).inseparable == [[0, 1]]
 }
 
 test "an end may be negative, or too large for an Int" {
@@ -283,4 +299,46 @@ test "Bland's rule gets as far as the steepest moves do" (seed: Int) {
     _ = simplex.push(edit draft, end.combination, side, patience: 0)
     expect draft.total_of(end.combination.terms, end.combination.divisor) == end.value
   }
+}
+
+test "values, predictions and runs are those of the exact measurements alone" (seed: Int) {
+  var rng = random.new(seed)
+  graph = random_graph(edit rng)
+  survey = survey_of(graph, random_measurements(graph, 12, edit rng))
+  numbers = List
+    .filled_by(survey.measurements.size, it => it)
+    .filter(it => survey.measurements[it].tolerance == 0)
+  exact = Survey.of(graph, numbers.map(it => survey.measurements[it]))
+
+  for edge in 0..graph.edges.size {
+    expect survey.value(edge) == exact.value(edge).map(it => renumbered(it, numbers))
+  }
+
+  route = random_route(graph, edit rng)
+  expect survey.predict(route) == exact.predict(route).map(it => renumbered(it, numbers))
+  expect survey.runs().map(run => (run.route, run.inference))
+    == exact.runs().map(run => (run.route, renumbered(run.inference, numbers)))
+}
+
+fn renumbered(inference: Inference, numbers: [Int]) -> Inference {
+  terms = inference.terms.map(term => Term { ..term, measurement: numbers[term.measurement] })
+  Inference { ..inference, terms }
+}
+
+// The same routes, as if each had been measured exactly.
+fn Survey.without_tolerances(self) -> Survey {
+  Survey.of(@graph, @measurements.map(it => Measurement { route: it.route, total: 0 }))
+}
+
+test "suggestions, plans and blind spots go by the routes, whatever their tolerances" (seed: Int) {
+  var rng = random.new(seed)
+  graph = random_graph(edit rng)
+  survey = survey_of(graph, random_measurements(graph, rng.below(6), edit rng))
+  exact = survey.without_tolerances()
+  permitted = Permitted.between(graph, random_endpoints(graph, edit rng))
+  expect survey.suggest(permitted) == exact.suggest(permitted)
+  expect survey.suggest(permitted)
+    == permitted.routes.filter(route => survey.predict_range(route) is none).get(0)
+  expect survey.plan(permitted) == exact.plan(permitted)
+  expect survey.blind_spots(permitted) == exact.blind_spots(permitted)
 }

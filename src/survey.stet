@@ -101,6 +101,7 @@ fn refuse_last(
 }
 
 // Returns an edge's value and the combination that proves it, or none if solutions differ on it.
+// Like `predict` and `runs`, this uses only the measurements with tolerance 0.
 pub fn Survey.value(self, edge: Size) -> Inference? {
   require edge < @graph.edges.size
   claim if result is none { solutions_differ(@measurements, [edge]) }
@@ -141,9 +142,9 @@ pub fn Survey.predict_range(self, route: Route) -> Range? {
   @infer_range(route.edges)
 }
 
-// Returns the finest pieces of the measured routes that are pinned down: every stretch that has a
-// known total and can't be cut into two that do. That includes each edge that has a value. A run is
-// listed once, in the order and direction in which it was first measured.
+// Returns the finest pieces of the exactly measured routes that are pinned down: every stretch that
+// has a known total and can't be cut into two that do. That includes each edge that has a value. A
+// run is listed once, in the order and direction in which it was first measured exactly.
 pub fn Survey.runs(self) -> List<Run> {
   claim every run in result {
     all_solutions_agree(@measurements, run.route.edges, run.inference.value)
@@ -164,6 +165,7 @@ pub fn Survey.runs(self) -> List<Run> {
   shift = @basis.shift(edge => Int(splitmix.mix(u64(edge + 1)) >> 1))
   var runs = List<Run>(), seen = Set<List<Size>>()
   for measurement in @measurements {
+    if measurement.tolerance > 0 { continue }
     for (from, to) in @pinned_stretches(measurement.route.edges, shift) {
       edges = measurement.route.edges[from..to]
       if seen.has(edges.reversed()) or not seen.add(edges) { continue }
@@ -176,8 +178,8 @@ pub fn Survey.runs(self) -> List<Run> {
   runs
 }
 
-// Returns a permitted route whose total doesn't follow from the measurements, with the fewest edges
-// that any such route has. Returns none if there's nothing more to learn from the permitted routes.
+// Returns a permitted route that has no range yet, with the fewest edges that any such route
+// has. Returns none if there's nothing more to learn from the permitted routes.
 // allow(slow-guard): comparing the graphs takes less time than the search.
 pub fn Survey.suggest(self, permitted: Permitted) -> Route? {
   require permitted.is_for(@graph)
@@ -189,7 +191,7 @@ pub fn Survey.suggest(self, permitted: Permitted) -> Route? {
     == every route in permitted.routes { not is_new_information(route.edges, @measurements) }
 
   for route in permitted.routes {
-    shift = @basis.shift_that_changes(route.edges) else continue
+    shift = @full_basis().shift_that_changes(route.edges) else continue
     if not evidence.shows_new_information(shift, route.edges, @measurements) {
       panic("a shift changes no measured total")
     }
@@ -217,7 +219,7 @@ pub fn Survey.plan(self, permitted: Permitted) -> List<Route> {
     }
   }
 
-  var basis = @basis.without_sources(), routes = List<Route>()
+  var basis = @full_basis().without_sources(), routes = List<Route>()
   for route in permitted.routes {
     invariant every shift: Values {
       basis.allows(shift)
@@ -264,7 +266,7 @@ pub fn Survey.blind_spots(self, permitted: Permitted) -> BlindSpots {
       })
   }
 
-  var basis = @basis.without_sources(), routes = List<read Route>()
+  var basis = @full_basis().without_sources(), routes = List<read Route>()
   for done, measurement in @measurements {
     invariant routes.size == done and every i in 0..done { routes[i] == @measurements[i].route }
 
@@ -282,6 +284,11 @@ pub fn Survey.blind_spots(self, permitted: Permitted) -> BlindSpots {
   }
 
   blind_spots.find(routes, basis, @graph.edges.size)
+}
+
+// All the measured routes, whatever their tolerances.
+fn Survey.full_basis(self) -> read Basis {
+  if @region is some(region) { region.basis } else { @basis }
 }
 
 // For each position along `edges`, finds the shortest pinned stretch that ends there, if any.
