@@ -26,6 +26,7 @@ pub type Inference = evidence.Inference
 pub type Term = evidence.Term
 pub type Fraction = fraction.Fraction
 pub type Run = survey.Run
+pub type Stretch = survey.Stretch
 pub type Range = evidence.Range
 pub type Bound = evidence.Bound
 pub type Combination = evidence.Combination

@@ -145,11 +145,13 @@ test "routes have ranges though none of their edges does" {
   expect survey.range(each(0..4)) is none
 }
 
-test "an inexact route gives no run, but counts for suggestions and blind spots" {
+test "an inexact route gives no run, but counts for stretches, suggestions and blind spots" {
   var survey = Survey.new(graph_of("A-B B-C C-D"))
   survey.time("A B C D", 30, 2)
   survey.time("C D", 10)
   expect survey.runs().map(run => "{run.route}: {run.inference.value}") == ["C > D: 10"]
+  expect survey.stretches().map(it => "{it.route}: {it.range}")
+    == ["A > B > C: 18 to 22", "C > D: 10 to 10"]
 
   permitted = Permitted.between(survey.graph, :pairs([("A", "D")]))
   expect survey.suggest(permitted) is none
@@ -341,4 +343,13 @@ test "suggestions, plans and blind spots go by the routes, whatever their tolera
     == permitted.routes.filter(route => survey.predict_range(route) is none).get(0)
   expect survey.plan(permitted) == exact.plan(permitted)
   expect survey.blind_spots(permitted) == exact.blind_spots(permitted)
+}
+
+test "stretches are the runs that exact totals would give, each with its range" (seed: Int) {
+  var rng = random.new(seed)
+  graph = random_graph(edit rng)
+  survey = survey_of(graph, random_measurements(graph, rng.below(8), edit rng))
+  stretches = survey.stretches()
+  expect stretches.map(it => it.route) == survey.without_tolerances().runs().map(it => it.route)
+  expect stretches.all(it => survey.predict_range(it.route) == it.range)
 }

@@ -33,6 +33,9 @@ pub type Survey {
 // One edge, or several in a row, whose total is pinned down.
 pub data Run { route: Route, inference: Inference }
 
+// One edge, or several in a row, whose total has a range.
+pub data Stretch { route: Route, range: Range }
+
 pub fn Survey.new(take graph: Graph) -> Survey {
   claim result.measurements.is_empty()
 
@@ -162,20 +165,25 @@ pub fn Survey.runs(self) -> List<Run> {
   // Each shows an edge's number where this graph has several.
   claim every run in result { run.route.is_marked_for(@graph.edges) }
 
-  shift = @basis.shift(edge => Int(splitmix.mix(u64(edge + 1)) >> 1))
-  var runs = List<Run>(), seen = Set<List<Size>>()
-  for measurement in @measurements {
-    if measurement.tolerance > 0 { continue }
-    for (from, to) in @pinned_stretches(measurement.route.edges, shift) {
-      edges = measurement.route.edges[from..to]
-      if seen.has(edges.reversed()) or not seen.add(edges) { continue }
-      route = @graph.adopt(measurement.route.between(from, to))
-      inference = @infer(route.edges) else panic("the stretch is pinned down")
-      runs.push(Run { route, inference })
-    }
+  var runs = List<Run>()
+  for route in @finest_pieces(@basis, exact_only: true) {
+    inference = @infer(route.edges) else panic("the stretch is pinned down")
+    runs.push(Run { route, inference })
   }
 
   runs
+}
+
+// Returns the finest pieces of all the measured routes that have a range, which are chosen and
+// ordered as runs are. That includes each edge that has a range.
+pub fn Survey.stretches(self) -> List<Stretch> {
+  var stretches = List<Stretch>()
+  for route in @finest_pieces(@full_basis(), exact_only: false) {
+    range = @infer_range(route.edges) else panic("the stretch has a range")
+    stretches.push(Stretch { route, range })
+  }
+
+  stretches
 }
 
 // Returns a permitted route that has no range yet, with the fewest edges that any such route
@@ -291,18 +299,34 @@ fn Survey.full_basis(self) -> read Basis {
   if @region is some(region) { region.basis } else { @basis }
 }
 
+// Returns the finest stretches of the measured routes that `basis` spans, each once.
+fn Survey.finest_pieces(self, basis: Basis, exact_only: Bool) -> List<Route> {
+  shift = basis.shift(edge => Int(splitmix.mix(u64(edge + 1)) >> 1))
+  var pieces = List<Route>(), seen = Set<List<Size>>()
+  for measurement in @measurements {
+    if exact_only and measurement.tolerance > 0 { continue }
+    for (from, to) in pinned_stretches(basis, measurement.route.edges, shift) {
+      edges = measurement.route.edges[from..to]
+      if seen.has(edges.reversed()) or not seen.add(edges) { continue }
+      pieces.push(@graph.adopt(measurement.route.between(from, to)))
+    }
+  }
+
+  pieces
+}
+
 // For each position along `edges`, finds the shortest pinned stretch that ends there, if any.
 //
 // A pinned stretch adds up to 0 in any shift, so its ends have the same running sum. In a scrambled
 // shift hardly any others do, which saves trying every pair of positions.
-fn Survey.pinned_stretches(self, edges: [Size], shift: [Integer]) -> List<(Size, Size)> {
+fn pinned_stretches(basis: Basis, edges: [Size], shift: [Integer]) -> List<(Size, Size)> {
   var stretches = List<(Size, Size)>()
   var sum = Integer.from_int(0), positions = Map<Integer, List<Size>>()
   for at, edge in edges {
     positions.get_or_insert(sum, []).push(at)
     sum = sum.add(shift[edge])
     starts = positions.get(sum) else continue
-    from = starts.last_where(start => @basis.spans(edges[start..at + 1])) else continue
+    from = starts.last_where(start => basis.spans(edges[start..at + 1])) else continue
     stretches.push((from, at + 1))
   }
 

@@ -164,7 +164,7 @@ test "a stretch isn't taken as pinned just because a shift adds up to 0 along it
   survey.time("A B C D E", 20)
   survey.time("B C D", 5)
   zeros = List.filled(4, Integer.from_int(0))
-  expect survey.pinned_stretches([0, 1, 2, 3], zeros) == [(1, 3), (0, 4)]
+  expect pinned_stretches(survey.basis, [0, 1, 2, 3], zeros) == [(1, 3), (0, 4)]
 }
 
 fn either_way(edges: [Size]) -> List<Size> { min(copy edges, edges.reversed()) }
