@@ -1,7 +1,9 @@
 // Times each call on large networks, and checks the answers against the delays that were planted.
-// The argument is roughly the number of edges.
+// The argument is roughly the number of edges. The backbone always has the same size.
 
-import pathtotals { Diagnosis, Edge, Fraction, Graph, Measurement, Permitted, Probe, Survey }
+import pathtotals {
+  Diagnosis, Edge, Fraction, Graph, Measurement, Permitted, Probe, Range, Route, Survey,
+}
 import random
 
 data Network { name: Text, edges: List<Edge>, endpoints: List<Text> }
@@ -87,8 +89,7 @@ fn run(network: Network, edit rng: random.Rng) {
   plan = Survey.new(graph).plan(permitted)
   lap(edit start, "plan: {plan.size} routes")
 
-  measurements =
-    plan.map(route => Measurement { route, total: route.edges.sum(edge => delays[edge]) })
+  measurements = plan.map(route => Measurement { route, total: total_of(route, delays) })
   survey = Survey.of(graph, measurements)
   lap(edit start, "Survey.of")
   if survey.suggest(permitted) is not none { panic("the plan left something to learn") }
@@ -112,6 +113,124 @@ fn run(network: Network, edit rng: random.Rng) {
     Diagnosis.of(graph, plan.map(route => Probe { route, passed: not route.edges.has(0) }))
   if diagnosis.cleared.has(0) { panic("the faulty edge was cleared") }
   lap(edit start, "Diagnosis.of")
+
+  var errors = random.new(2)
+  noisy = Survey.of(graph, with_noise(plan + plan + plan, delays, :even, edit errors))
+  lap(edit start, "Survey.of, three times over with noise")
+  for edge, delay in delays {
+    range = noisy.range(edge)
+    if (range is none) != (survey.value(edge) is none) {
+      panic("the plan gives the same edges ranges")
+    }
+
+    if range is some(found) { check_holds(found, delay) }
+  }
+
+  lap(edit start, "range, of every edge")
+  stretches = noisy.stretches()
+  for stretch in stretches { check_holds(stretch.range, total_of(stretch.route, delays)) }
+  lap(edit start, "stretches: {stretches.size}")
+}
+
+const tolerance = 100
+
+// Errors are spread evenly within the tolerance, or are all at its ends, so that many limits meet.
+type Noise = even | extreme
+
+fn total_of(route: Route, delays: [Int]) -> Int { route.edges.sum(edge => delays[edge]) }
+
+fn with_noise(
+  routes: [Route],
+  delays: [Int],
+  noise: Noise,
+  edit rng: random.Rng,
+) -> List<Measurement> {
+  routes.map(route => {
+    error = match noise {
+      :even => rng.below(2 * tolerance + 1) - tolerance
+      :extreme => if rng.chance(0.5) { tolerance } else { -tolerance }
+    }
+
+    Measurement { route, total: total_of(route, delays) + error, tolerance }
+  })
+}
+
+fn check_holds(range: Range, truth: Int) {
+  if range.low.value.compare(Fraction.of(truth)) > 0
+      or range.high.value.compare(Fraction.of(truth)) < 0 {
+    panic("a range leaves out the truth")
+  }
+}
+
+// A random tree, and half as many links again.
+fn backbone(node_count: Size, edit rng: random.Rng) -> Graph {
+  var links = Set<(Int, Int)>()
+  for node in 1..node_count { links.add((rng.below(node), node)) }
+  while links.size < node_count - 1 + node_count / 2 {
+    (a, b) = (rng.below(node_count), rng.below(node_count))
+    if a < b { links.add((a, b)) }
+  }
+
+  Graph.new(links.keys().map(((a, b)) => Edge.two_way("n{a}", "n{b}")))
+}
+
+// A shortest route between each two of these nodes.
+fn shortest_routes(graph: Graph, ends: [Text]) -> List<Route> {
+  var routes = List<Route>()
+  for i, start in ends {
+    var ways = Map<Text, List<Size>>.of_pairs([(start, [])]), done = 0
+    while done < ways.size {
+      (node, way) = (copy ways.key_at(done), copy ways.value_at(done))
+      for number, edge in graph.edges {
+        next = if edge.from == node {
+          edge.to
+        } else if edge.to == node {
+          edge.from
+        } else {
+          continue
+        }
+
+        if not ways.has(next) { ways[next] = way + [number] }
+      }
+
+      done += 1
+    }
+
+    for end in ends[i + 1..] { routes.push(graph.route_along(start, ways[end])) }
+  }
+
+  routes
+}
+
+// Measures far more routes than it takes to settle them, so that each range depends on many.
+fn run_backbone(node_count: Size, noise: Noise, is_shuffled: Bool, edit rng: random.Rng) {
+  graph = backbone(node_count, edit rng)
+  delays = graph.edges.map(_ => rng.below(1_000_000))
+  var nodes = graph.nodes.keys()
+  rng.shuffle(edit nodes)
+  var routes = shortest_routes(graph, nodes[..node_count / 4])
+  if is_shuffled { rng.shuffle(edit routes) }
+  order = if is_shuffled { "shuffled" } else { "in order" }
+  Console.print("backbone: {graph.edges.size} edges, {routes.size} routes {order}, {noise} noise")
+  var start = Clock.monotonic()
+
+  var survey = Survey.of(graph, with_noise(routes, delays, noise, edit rng))
+  lap(edit start, "Survey.of")
+  var slowest = 0ms
+  for route in routes[..20] {
+    began = Clock.monotonic()
+    check_holds(survey.predict_range(route) else panic("it was measured"), total_of(route, delays))
+    slowest = max(slowest, Clock.monotonic() - began)
+  }
+
+  lap(edit start, "predict_range, of 20 routes, the slowest in {slowest.ms()} ms")
+  wrong = total_of(routes[0], delays) + 4 * tolerance + 1
+  survey.record(routes[0], wrong, tolerance) catch found {
+    lap(edit start, "record, refused with {found.terms.size} measurements")
+    return
+  }
+
+  panic("a wrong total was accepted")
 }
 
 fn main() -> u8 {
@@ -130,6 +249,10 @@ fn main() -> u8 {
   link_count = edge_count.ceil_div(2)
   for links in [mesh(link_count, true, edit rng), grid(link_count, edit rng)] {
     run(paired(links, edit rng), edit rng)
+  }
+
+  for noise in Noise.all {
+    for is_shuffled in [false, true] { run_backbone(200, noise, is_shuffled, edit rng) }
   }
 
   0
