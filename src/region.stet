@@ -35,12 +35,12 @@ pub fn Region.admit_last(edit self, measurements: [Measurement]) -> Combination?
   combination = checked(edges, :low, expansion, earlier).combination
   var draft = Draft.of(@tableau, earlier), last_move: Size? = none
   if next.side_passed_by(draft.total_of(combination.terms, combination.divisor)) is some(side) {
-    last_move = simplex.push(edit draft, combination, side.opposite(), next.limit(side))
+    last_move = simplex.push(edit draft, expansion, side.opposite(), next.limit(side))
     if last_move is none {
       return checked(
         edges,
         side.opposite(),
-        simplex.held_expansion(draft, combination),
+        simplex.held_expansion(draft, expansion),
         earlier,
       ).combination
     }
@@ -63,7 +63,7 @@ pub fn Region.admit_last(edit self, measurements: [Measurement]) -> Combination?
 
 // Returns the lowest and the highest total of these edges, or none if it can be anything.
 pub fn Region.range(self, edges: [Size], measurements: [Measurement]) -> Range? {
-  start = checked(edges, :low, try @basis.expand(edges), measurements).combination
+  start = try @basis.expand(edges)
   Range {
     low: @furthest(edges, :low, start, measurements),
     high: @furthest(edges, :high, start, measurements),
@@ -74,13 +74,16 @@ fn Region.furthest(
   self,
   edges: [Size],
   side: Side,
-  start: Combination,
+  start: Expansion,
   measurements: [Measurement],
 ) -> Bound {
   var draft = Draft.of(@tableau, measurements)
   _ = simplex.push(edit draft, start, side)
   found = checked(edges, side, simplex.held_expansion(draft, start), measurements)
-  if draft.total_of(start.terms, start.divisor) != found.value { panic("a push reaches its bound") }
+  if draft.total_of(found.combination.terms, found.combination.divisor) != found.value {
+    panic("a push reaches its bound")
+  }
+
   found
 }
 

@@ -295,10 +295,12 @@ test "Bland's rule gets as far as the steepest moves do" (seed: Int) {
   graph = random_graph(edit rng)
   measurements = survey_of(graph, random_measurements(graph, 20, edit rng)).measurements
   region = Region.of(measurements, graph.edges.size)
-  range = region.range(random_route(graph, edit rng).edges, measurements) else return
+  edges = random_route(graph, edit rng).edges
+  expansion = region.basis.expand(edges) else return
+  range = region.range(edges, measurements) else panic("the route has a range")
   for (end, side) in [(range.low, Side.low), (range.high, Side.high)] {
     var draft = Draft.of(region.tableau, measurements)
-    _ = simplex.push(edit draft, end.combination, side, patience: 0)
+    _ = simplex.push(edit draft, expansion, side, patience: 0)
     expect draft.total_of(end.combination.terms, end.combination.divisor) == end.value
   }
 }

@@ -3,33 +3,34 @@
 
 import big { Integer }
 import ./basis { Expansion, lcm }
-import ./evidence { Combination, Side }
+import ./evidence { Side }
 import ./fraction { Fraction, divide_exactly }
-import ./tableau { Draft, rate_of }
+import ./tableau { Draft }
 import ./vector { Vector }
 
-// How a move changes the combination's weighted sum. `steepness` only guides the search.
+// How a move changes the route's total, times its divisor. `steepness` only guides the search.
 data Slope { rate: Integer, steepness: F64 }
 
 // The measurement whose limit a move meets first, and after how many steps.
 data Stop { measurement: Size, steps: Fraction }
 
-// Moves the combination's total as far to one side as it can go. If it gets to `goal`, it stops
+// Moves a route's total as far to one side as it can go. If it gets to `goal`, it stops
 // there, and returns the move that took it there.
 //
 // Taking the steepest move is quick, but where many limits meet it could go round in circles. So
 // after `patience` moves in a row that get nowhere, this follows Bland's rule, which never does.
 pub fn push(
   edit draft: Draft,
-  combination: Combination,
+  route: Expansion,
   side: Side,
   goal: Integer? = none,
   patience: Size = 1_000,
 ) -> Size? {
-  var useful = Map<Size, Slope>(), changed = draft.movers_of(combination.terms).keys(), stalls = 0
+  var useful = Map<Size, Slope>(), changed = draft.movers_of(route.weights.entries.keys()).keys()
+  var sum = draft.total_of(evidence.terms_of(route.weights), Integer.from_int(1)), stalls = 0
   loop {
     for slot in changed {
-      if useful_slope(draft, slot, combination, side) is some(slope) {
+      if useful_slope(draft, slot, route, side) is some(slope) {
         useful[slot] = slope
       } else {
         useful.swap_remove(slot)
@@ -37,7 +38,7 @@ pub fn push(
     }
 
     slot = try if stalls < patience {
-      useful.keys().max_by(it => useful[it].steepness)
+      steepest(useful)
     } else {
       useful.keys().min_by(it => draft.held(it))
     }
@@ -46,12 +47,13 @@ pub fn push(
     direction = side.sign * rate.sign()
     stop = first_stop(draft, slot, direction)
     if goal is some(total) {
-      sum = draft.total_of(combination.terms, Integer.from_int(1))
-      needed = sum.steps_to(total.mul(combination.divisor), rate)
+      needed = sum.steps_to(total.mul(route.divisor), rate)
       if direction * needed.compare(stop.steps) <= 0 {
         draft.advance(slot, needed)
         return slot
       }
+
+      sum = sum.add_multiple(stop.steps, rate)
     }
 
     stalls = if stop.steps.numerator.is_zero() { stalls + 1 } else { 0 }
@@ -62,13 +64,13 @@ pub fn push(
 
 // Writes the same route as a combination of the held measurements. After a push that has gone as
 // far as it can, each of those is at the limit that blocks it, so this proves that it can't go on.
-pub fn held_expansion(draft: Draft, combination: Combination) -> Expansion {
+pub fn held_expansion(draft: Draft, route: Expansion) -> Expansion {
   var shares = List<(Size, Fraction)>(), scale = Integer.from_int(1)
-  for slot in draft.movers_of(combination.terms) {
-    rate = rate_of(combination.terms, draft.move(slot))
+  for slot in draft.movers_of(route.weights.entries.keys()) {
+    rate = route.weights.times(draft.move(slot))
     if rate.is_zero() { continue }
     held = draft.held(slot)
-    share = Fraction.new(rate, draft.move(slot).entries[held].mul(combination.divisor))
+    share = Fraction.new(rate, draft.move(slot).entries[held].mul(route.divisor))
     scale = lcm(scale, share.denominator)
     shares.push((held, share))
   }
@@ -81,18 +83,26 @@ pub fn held_expansion(draft: Draft, combination: Combination) -> Expansion {
   Expansion { weights, divisor: scale }
 }
 
-// Returns none unless the move changes the combination, and its held total has room to go that way.
-fn useful_slope(draft: Draft, slot: Size, combination: Combination, side: Side) -> Slope? {
+// Returns none unless the move changes the route's total, and its held total has room to go that
+// way.
+fn useful_slope(draft: Draft, slot: Size, route: Expansion, side: Side) -> Slope? {
   move = draft.move(slot)
-  rate = rate_of(combination.terms, move)
+  rate = route.weights.times(move)
   if rate.is_zero() { return none }
   if steps_to_limit(draft, slot, draft.held(slot), side.sign * rate.sign()).numerator.is_zero() {
     return none
   }
 
-  var length = Integer.from_int(0)
-  for _, entry in move.entries { length = length.add(entry.mul(entry)) }
-  Slope { rate, steepness: rate.mul(rate).divide_to_float(length) else F64.infinity() }
+  Slope { rate, steepness: rate.mul(rate).divide_to_float(move.times(move)) else F64.infinity() }
+}
+
+fn steepest(slopes: Map<Size, Slope>) -> Size? {
+  var best: Size? = none, most = -1.0
+  for slot, slope in slopes {
+    if slope.steepness > most { (best, most) = (slot, slope.steepness) }
+  }
+
+  best
 }
 
 // In a tie, this chooses the earliest measurement, as Bland's rule asks.

@@ -43,7 +43,7 @@ pub fn Tableau.add_independent(edit self, total: Int) {
 pub fn Tableau.add_combination(edit self, terms: [Term], divisor: Integer, take total: Fraction) {
   number = @totals.size
   var movers = Set<Size>()
-  for slot in @movers_of(terms) {
+  for slot in @movers_of(terms.map(term => term.measurement)) {
     edit move = @moves[slot]
     rate = rate_of(terms, move)
     if rate.is_zero() { continue }
@@ -66,14 +66,14 @@ pub fn Tableau.apply(edit self, take edits: Edits) {
   }
 }
 
-fn Tableau.movers_of(self, terms: [Term]) -> Set<Size> {
+fn Tableau.movers_of(self, numbers: [Size]) -> Set<Size> {
   var slots = Set<Size>()
-  for term in terms { slots.add_all(@movers[term.measurement]) }
+  for number in numbers { slots.add_all(@movers[number]) }
   slots
 }
 
 // The rate at which a move changes the weighted sum of the terms' totals.
-pub fn rate_of(terms: [Term], move: Vector) -> Integer {
+fn rate_of(terms: [Term], move: Vector) -> Integer {
   var sum = Integer.from_int(0)
   for term in terms {
     if move.entries.get(term.measurement) is some(rate) { sum = sum.add(rate.mul(term.weight)) }
@@ -106,9 +106,9 @@ pub fn Draft.total_of(self, terms: [Term], divisor: Integer) -> Fraction {
   Fraction.new(sum.numerator, sum.denominator.mul(divisor))
 }
 
-// Returns every move that changes one of the terms' totals, and maybe some that don't.
-pub fn Draft.movers_of(self, terms: [Term]) -> Set<Size> {
-  var slots = @base.movers_of(terms)
+// Returns every move that changes one of these measurements' totals, and maybe some that don't.
+pub fn Draft.movers_of(self, numbers: [Size]) -> Set<Size> {
+  var slots = @base.movers_of(numbers)
   for slot, _ in @edits.moves { slots.add(slot) }
   slots
 }
@@ -131,7 +131,7 @@ pub fn Draft.advance(edit self, slot: Size, steps: Fraction) {
 // one. Returns those moves.
 pub fn Draft.hold(edit self, slot: Size, measurement: Size) -> List<Size> {
   @edits.held[slot] = measurement
-  others = @movers_of([Term { measurement, weight: Integer.from_int(1) }])
+  others = @movers_of([measurement])
     .keys()
     .filter(other => other != slot and @move(other).entries.has(measurement))
   for other in others {

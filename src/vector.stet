@@ -99,6 +99,17 @@ pub fn Vector.divide(edit self, factor: Integer) {
   for _, edit entry in @entries { entry = divide_exactly(entry, factor) }
 }
 
+// The sum of the products of the two vectors' entries. It takes time for the shorter one alone.
+pub fn Vector.times(self, other: Vector) -> Integer {
+  if other.entries.size < @entries.size { return other.times(self) }
+  var sum = Integer.from_int(0)
+  for position, entry in @entries {
+    if other.entries.get(position) is some(factor) { sum = sum.add(entry.mul(factor)) }
+  }
+
+  sum
+}
+
 // Returns the greatest common divisor of `number` and all the entries.
 pub fn Vector.gcd_with(self, number: Integer) -> Integer {
   var common = number.abs()
