@@ -5,9 +5,9 @@
 part proofs/evidence
 
 import big { Integer }
-import ./fraction { Fraction }
+import ./fraction { Fraction, is_ratio }
 import ./graph { Route }
-import ./values { Values, along_mix, crossings, mix }
+import ./values { Values, along_mix, crossings, mix, shifted }
 import ./vector { Vector }
 
 // How far a total may be from the truth, either way.
@@ -33,6 +33,8 @@ internal fn Measurement.limit(self, side: Side) -> Integer {
 
 // Returns the side on which this total is outside the tolerance, or none if it's within it.
 internal fn Measurement.side_passed_by(self, total: Fraction) -> Side? {
+  claim (result is none) == admits(self, total)
+
   if total.compare(Fraction.whole(@limit(:low))) < 0 { return :low }
   if total.compare(Fraction.whole(@limit(:high))) > 0 { :high } else { none }
 }
@@ -125,6 +127,23 @@ fn formula(terms: [Term]) -> Text {
   text
 }
 
+// The total is within the measurement's tolerance.
+pub spec fn admits(measurement: Measurement, total: Fraction) -> Bool {
+  (measurement.total - measurement.tolerance) * total.denominator.value()
+    <= total.numerator.value()
+    <= (measurement.total + measurement.tolerance) * total.denominator.value()
+}
+
+// The values give `edges` this total.
+pub spec fn gives(values: Values, edges: [Size], total: Fraction) -> Bool {
+  is_ratio(total, values.along(edges), values.denominator)
+}
+
+// The measurements that have no tolerance.
+pub spec fn exact(measurements: [Measurement]) -> List<Measurement> {
+  measurements.filter(measurement => measurement.tolerance == 0)
+}
+
 pub spec fn fit(values: Values, measurement: Measurement) -> Bool {
   (measurement.total - measurement.tolerance) * values.denominator
     <= values.along(measurement.route.edges)
@@ -149,6 +168,33 @@ pub spec fn solutions_differ(measurements: [Measurement], edges: [Size]) -> Bool
         and a.along(edges) * b.denominator != b.along(edges) * a.denominator
     }
   }
+}
+
+// Some solution of the measurements gives `edges` this total.
+pub spec fn is_reached(measurements: [Measurement], edges: [Size], total: Fraction) -> Bool {
+  any values: Values { solves(values, measurements) and gives(values, edges, total) }
+}
+
+// The values give `edges` a total that isn't beyond `end`, on this side.
+pub spec fn stays_within(values: Values, edges: [Size], side: Side, end: Fraction) -> Bool {
+  total = values.along(edges) * end.denominator.value()
+  limit = end.numerator.value() * values.denominator
+  match side {
+    :low => total >= limit
+    :high => total <= limit
+  }
+}
+
+// Every solution gives `edges` a total in the range, and some solution reaches each end.
+pub spec fn Range.is_tight(self, edges: [Size], measurements: [Measurement]) -> Bool {
+  (every values: Values {
+    if solves(values, measurements) {
+      stays_within(values, edges, :low, @low.value)
+        and stays_within(values, edges, :high, @high.value)
+    }
+  })
+    and is_reached(measurements, edges, @low.value)
+    and is_reached(measurements, edges, @high.value)
 }
 
 // Whether these values fit the measurements that `terms` names.
@@ -218,10 +264,52 @@ pub spec fn weighted_allowance(terms: [Term], measurements: [Measurement]) -> In
   terms.sum(term => term.allowance(measurements))
 }
 
+// What the values give the term's route, times its weight.
+pub spec fn term_along(term: Term, measurements: [Measurement], values: Values) -> Int {
+  measurement = measurements.get(term.measurement) else return 0
+  term.weight.value() * values.along(measurement.route.edges)
+}
+
+pub spec fn weighted_along(terms: [Term], measurements: [Measurement], values: Values) -> Int {
+  terms.sum(term => term_along(term, measurements, values))
+}
+
+// Whatever the values, the weighted routes' totals make `divisor` times that of `edges`.
+pub spec fn Combination.stands_for(self, edges: [Size], measurements: [Measurement]) -> Bool {
+  @divisor.value() > 0
+    and (every term in @terms { term.measurement < measurements.size })
+    and every values: Values {
+      weighted_along(@terms, measurements, values) == @divisor.value() * values.along(edges)
+    }
+}
+
+// The sums that a caller would do by hand for one end of a range. The weighted routes make
+// `divisor` times `edges`, edge by edge. The weighted totals, less the allowance or plus it, make
+// `divisor` times the end.
+pub spec fn proves_end(end: Bound, side: Side, edges: [Size], measurements: [Measurement]) -> Bool {
+  Combination { terms, divisor, allowance } = end.combination
+  total = weighted_total(terms, measurements)
+  divisor.value() > 0
+    and (every term in terms { term.measurement < measurements.size })
+    and (every edge: Size {
+      weighted_crossings(terms, measurements, edge) == divisor.value() * crossings(edges, edge)
+    })
+    and weighted_allowance(terms, measurements) == allowance.value()
+    and is_ratio(
+      end.value,
+      if side == :low { total - allowance.value() } else { total + allowance.value() },
+      divisor.value(),
+    )
+}
+
+pub spec fn Range.adds_up(self, edges: [Size], measurements: [Measurement]) -> Bool {
+  proves_end(@low, :low, edges, measurements) and proves_end(@high, :high, edges, measurements)
+}
+
 // The sums that a caller would do by hand. The weighted routes make `divisor` times `edges`, edge
 // by edge, and the weighted totals make `divisor` times the value, with no tolerance.
 pub spec fn Inference.adds_up(self, edges: [Size], measurements: [Measurement]) -> Bool {
-  @divisor.value() != 0
+  @divisor.value() > 0
     and (every term in @terms { term.measurement < measurements.size })
     and weighted_allowance(@terms, measurements) == 0
     and (every edge: Size {
@@ -300,17 +388,29 @@ fn add_up(terms: [Term], measurements: [Measurement]) -> Equation {
   require terms.all(term => term.measurement < measurements.size)
   claim every values: Values {
     if fit_terms(values, terms, measurements) { result.holds(values) }
+  } by {
+    terms_stay_close(values, terms, measurements)
   }
 
   claim every edge: Size {
     count_at(result.counts, edge) == weighted_crossings(terms, measurements, edge)
   }
 
+  claim every values: Values {
+    weigh(result.counts, values) == weighted_along(terms, measurements, values)
+  }
+
   claim result.total.value() == weighted_total(terms, measurements)
   claim result.allowance.value() == weighted_allowance(terms, measurements)
 
   var counts = Map<Size, Integer>(), total = Integer.from_int(0), allowance = Integer.from_int(0)
-  for term in terms {
+  for at, term in terms {
+    invariant every values: Values {
+      weigh(counts, values) == weighted_along(terms[..at], measurements, values)
+    }
+
+    invariant allowance.value() == weighted_allowance(terms[..at], measurements)
+
     measurement = measurements[term.measurement]
     add_edges(edit counts, measurement.route.edges, term.weight)
     total = total.add(term.weight.mul_int(measurement.total))
@@ -330,7 +430,7 @@ pub fn infer(
   take divisor: Integer,
   measurements: [Measurement],
 ) -> Inference? {
-  require not divisor.is_zero(), terms.all(term => term.measurement < measurements.size)
+  require divisor.sign() > 0, terms.all(term => term.measurement < measurements.size)
   claim if result is some(inference) { inference.is_forced(edges, measurements) }
   claim if result is some(inference) { all_solutions_agree(measurements, edges, inference.value) }
   claim if result is some(inference) { inference.adds_up(edges, measurements) }
@@ -351,6 +451,13 @@ pub fn bound(
   measurements: [Measurement],
 ) -> Bound? {
   require divisor.sign() > 0, terms.all(term => term.measurement < measurements.size)
+  claim if result is some(end) { end.combination.stands_for(edges, measurements) }
+  claim if result is some(end) { proves_end(end, side, edges, measurements) }
+  claim if result is some(end) {
+    every values: Values {
+      if solves(values, measurements) { stays_within(values, edges, side, end.value) }
+    }
+  }
 
   var sum = add_up(terms, measurements)
   add_edges(edit sum.counts, edges, divisor.neg())

@@ -8,6 +8,53 @@ pub type Fraction { pub readonly numerator: Integer, pub readonly denominator: I
 
 pub Fraction is Equal
 
+// Whether the fraction is `numerator` over `denominator`.
+pub spec fn is_ratio(fraction: Fraction, numerator: Int, denominator: Int) -> Bool {
+  numerator * fraction.denominator.value() == fraction.numerator.value() * denominator
+}
+
+// Whether `sum` is `a` plus `factor` times `b`.
+pub spec fn is_sum(sum: Fraction, a: Fraction, b: Fraction, factor: Int) -> Bool {
+  is_ratio(
+    sum,
+    a.numerator.value() * b.denominator.value()
+      + b.numerator.value() * factor * a.denominator.value(),
+    a.denominator.value() * b.denominator.value(),
+  )
+}
+
+// Over a common denominator, the numerators add up.
+pub proof fn numerators_add(
+  sum: Fraction,
+  a: Fraction,
+  b: Fraction,
+  factor: Int,
+  x: Int,
+  y: Int,
+  denominator: Int,
+) {
+  require is_sum(sum, a, b, factor), is_ratio(a, x, denominator), is_ratio(b, y, denominator)
+  claim is_ratio(sum, x + factor * y, denominator)
+
+  (p, q) = (a.denominator.value(), b.denominator.value())
+  above = a.numerator.value() * q + b.numerator.value() * factor * p
+  prove (x + factor * y) * (p * q) == above * denominator
+  ratios_chain(
+    x + factor * y,
+    denominator,
+    above,
+    p * q,
+    sum.numerator.value(),
+    sum.denominator.value(),
+  )
+}
+
+// If a/b is c/d, and that's e/f, then a/b is e/f.
+pub proof fn ratios_chain(a: Int, b: Int, c: Int, d: Int, e: Int, f: Int) {
+  require d > 0, a * d == c * b, c * f == e * d
+  claim a * f == e * b
+}
+
 pub fn Fraction.new(numerator: Integer, denominator: Integer) -> Fraction {
   require not denominator.is_zero()
   claim result.numerator.value() * denominator.value()
@@ -33,11 +80,19 @@ internal fn Fraction.whole(take number: Integer) -> Fraction {
 
 // Returns -1, 0 or 1, as this is less than, equal to or greater than `other`.
 pub fn Fraction.compare(self, other: Fraction) -> Int {
+  claim result
+    == (
+      @numerator.value() * other.denominator.value()
+        - other.numerator.value() * @denominator.value()
+    ).sign()
+
   @numerator.mul(other.denominator).compare(other.numerator.mul(@denominator))
 }
 
 // Returns this plus `factor` times `other`.
 internal fn Fraction.add_multiple(self, other: Fraction, factor: Integer) -> Fraction {
+  claim is_sum(result, self, other, factor.value())
+
   added = other.numerator.mul(factor).mul(@denominator)
   Fraction.new(@numerator.mul(other.denominator).add(added), @denominator.mul(other.denominator))
 }

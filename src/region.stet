@@ -1,17 +1,31 @@
 // All the solutions of some measurements, of which any may have a tolerance.
 
 import ./basis { Basis, Expansion }
-import ./evidence { Bound, Combination, Measurement, Range, Side }
+import ./evidence {
+  Bound, Combination, Measurement, Range, Side, changes_no_total, has_solution, is_new_information,
+  is_reached, proves_end, solves, stays_within,
+}
 import ./simplex
 import ./tableau { Draft, Tableau }
+import ./values { Values }
 
 // The measurements themselves are the survey's, which passes them in.
 pub type Region { pub readonly basis: Basis, tableau: Tableau }
 
+pub spec fn Region.stands_for(self, measurements: [Measurement]) -> Bool {
+  @tableau.stands_for(measurements) and has_solution(measurements) and every shift: Values {
+    @basis.allows(shift) == changes_no_total(shift, measurements)
+  }
+}
+
 // The measurements must have a solution.
 pub fn Region.of(measurements: [Measurement], edge_count: Size) -> Region {
+  claim result.stands_for(measurements)
+
   var region = Region { basis: Basis.new(edge_count), tableau: Tableau.new() }
   for number in 0..measurements.size {
+    invariant region.stands_for(measurements[..number])
+
     if region.admit_last(measurements[..number + 1]) is not none {
       panic("the measurements have a solution")
     }
@@ -23,12 +37,17 @@ pub fn Region.of(measurements: [Measurement], edge_count: Size) -> Region {
 // Adds the last of these measurements, unless no solution of the earlier ones fits it. Then this
 // changes nothing, and returns a combination of independent ones that keeps its total out of reach.
 pub fn Region.admit_last(edit self, measurements: [Measurement]) -> Combination? {
+  proved require measurements.size > 0, @stands_for(measurements[..measurements.size - 1])
+  claim @stands_for(
+    if result is none { measurements } else { measurements[..measurements.size - 1] }
+  )
+
   earlier = measurements[..measurements.size - 1]
   next = measurements[earlier.size]
   edges = next.route.edges
   expansion = @basis.expand(edges) else {
     @basis.add(edges, earlier.size)
-    @tableau.add_independent(next.total)
+    @tableau.add_independent(measurements)
     return none
   }
 
@@ -46,16 +65,14 @@ pub fn Region.admit_last(edit self, measurements: [Measurement]) -> Combination?
     }
   }
 
-  total = draft.total_of(combination.terms, combination.divisor)
-  if next.side_passed_by(total) is not none { panic("the push reached its goal") }
-  @tableau.apply(draft.into_edits())
-  @tableau.add_combination(combination.terms, combination.divisor, total)
+  @tableau.apply(draft.into_edits(), earlier)
+  @tableau.add_combination(combination, measurements)
 
   // Held totals stay whole numbers this way, so fractions don't grow with every measurement.
   if last_move is some(slot) {
     var holding = Draft.of(@tableau, measurements)
     _ = holding.hold(slot, earlier.size)
-    @tableau.apply(holding.into_edits())
+    @tableau.apply(holding.into_edits(), measurements)
   }
 
   none
@@ -63,6 +80,11 @@ pub fn Region.admit_last(edit self, measurements: [Measurement]) -> Combination?
 
 // Returns the lowest and the highest total of these edges, or none if it can be anything.
 pub fn Region.range(self, edges: [Size], measurements: [Measurement]) -> Range? {
+  proved require @stands_for(measurements)
+  claim (result is none) == is_new_information(edges, measurements)
+  claim if result is some(found) { found.is_tight(edges, measurements) }
+  claim if result is some(found) { found.adds_up(edges, measurements) }
+
   start = try @basis.expand(edges)
   Range {
     low: @furthest(edges, :low, start, measurements),
@@ -77,6 +99,13 @@ fn Region.furthest(
   start: Expansion,
   measurements: [Measurement],
 ) -> Bound {
+  proved require @stands_for(measurements)
+  claim proves_end(result, side, edges, measurements)
+    and is_reached(measurements, edges, result.value)
+  claim every values: Values {
+    if solves(values, measurements) { stays_within(values, edges, side, result.value) }
+  }
+
   var draft = Draft.of(@tableau, measurements)
   _ = simplex.push(edit draft, start, side)
   found = checked(edges, side, simplex.held_expansion(draft, start), measurements)
@@ -84,6 +113,7 @@ fn Region.furthest(
     panic("a push reaches its bound")
   }
 
+  proof tableau.total_is_reached(draft, found.combination, edges, found.value)
   found
 }
 

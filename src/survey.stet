@@ -6,8 +6,8 @@ import ./basis { Basis }
 import ./blind_spots { BlindSpots, trades }
 import ./evidence {
   Bound, Combination, Contradiction, Inference, Measurement, Range, Term, Tolerance,
-  all_solutions_agree, changes_no_total, changes_none, is_new_after_others, has_solution,
-  is_new_information, solutions_differ, solves,
+  all_solutions_agree, changes_no_total, changes_none, exact, is_reached, is_new_after_others,
+  has_solution, is_new_information, solutions_differ, solves,
 }
 import ./fraction { Fraction }
 import ./graph { Graph, Route }
@@ -25,9 +25,15 @@ pub type Survey {
   // The measurements never contradict each other.
   claim has_solution(@measurements)
 
-  // The basis stands for just the measured routes.
+  // The basis stands for just the routes that were measured exactly.
   claim every shift: Values {
-    @basis.allows(shift) == changes_no_total(shift, @measurements)
+    @basis.allows(shift) == changes_no_total(shift, exact(@measurements))
+  }
+
+  claim if @region is some(region) {
+    region.stands_for(@measurements)
+  } else {
+    every measurement in @measurements { measurement.tolerance == 0 }
   }
 
 // One edge, or several in a row, whose total is pinned down.
@@ -87,6 +93,18 @@ pub fn Survey.record(edit self, route: Route, total: Int, tolerance: Tolerance =
     fail refuse_last(edit @measurements, against.terms, against.divisor)
   }
 
+  prove if @region is none { has_solution(offered) } by {
+    if expected is some(inference) {
+      evidence.agreed_total_fits(
+        old @measurements,
+        Measurement { route, total, tolerance },
+        inference.value,
+      )
+    } else {
+      evidence.any_total_fits(old @measurements, Measurement { route, total, tolerance })
+    }
+  }
+
   if tolerance == 0 and expected is none { @basis.add(route.edges, @measurements.size - 1) }
 }
 
@@ -96,6 +114,9 @@ fn refuse_last(
   terms: [Term],
   divisor: Integer,
 ) -> Contradiction {
+  claim measurements == (old measurements)[..old measurements.size - 1]
+  claim result.is_real(old measurements) and result.adds_up(old measurements)
+
   last = Term { measurement: measurements.size - 1, weight: divisor.neg() }
   found =
     evidence.refute(terms + [last], measurements) else panic("the two totals are too far apart")
@@ -107,7 +128,7 @@ fn refuse_last(
 // Like `predict` and `runs`, this uses only the measurements with tolerance 0.
 pub fn Survey.value(self, edge: Size) -> Inference? {
   require edge < @graph.edges.size
-  claim if result is none { solutions_differ(@measurements, [edge]) }
+  claim if result is none { solutions_differ(exact(@measurements), [edge]) }
   claim if result is some(found) { all_solutions_agree(@measurements, [edge], found.value) }
   claim if result is some(found) { found.is_forced([edge], @measurements) }
   claim if result is some(found) { found.adds_up([edge], @measurements) }
@@ -120,7 +141,7 @@ pub fn Survey.value(self, edge: Size) -> Inference? {
 // allow(slow-guard): checking a route takes less time than reducing it.
 pub fn Survey.predict(self, route: Route) -> Inference? {
   require @graph.has_route(route)
-  claim if result is none { solutions_differ(@measurements, route.edges) }
+  claim if result is none { solutions_differ(exact(@measurements), route.edges) }
   claim if result is some(found) { all_solutions_agree(@measurements, route.edges, found.value) }
   claim if result is some(found) { found.is_forced(route.edges, @measurements) }
   claim if result is some(found) { found.adds_up(route.edges, @measurements) }
@@ -132,6 +153,13 @@ pub fn Survey.predict(self, route: Route) -> Inference? {
 // combination that proves it, or none if it can be anything.
 pub fn Survey.range(self, edge: Size) -> Range? {
   require edge < @graph.edges.size
+  claim if result is none {
+    every total: Fraction { is_reached(@measurements, [edge], total) }
+  }
+
+  claim (result is none) == is_new_information([edge], @measurements)
+  claim if result is some(found) { found.is_tight([edge], @measurements) }
+  claim if result is some(found) { found.adds_up([edge], @measurements) }
 
   @infer_range([edge])
 }
@@ -141,8 +169,23 @@ pub fn Survey.range(self, edge: Size) -> Range? {
 // allow(slow-guard): checking a route takes less time than reducing it.
 pub fn Survey.predict_range(self, route: Route) -> Range? {
   require @graph.has_route(route)
+  claim (result is none) == is_new_information(route.edges, @measurements)
+  claim if result is none {
+    every total: Fraction { is_reached(@measurements, route.edges, total) }
+  }
+
+  claim if result is some(found) { found.is_tight(route.edges, @measurements) }
+  claim if result is some(found) { found.adds_up(route.edges, @measurements) }
 
   @infer_range(route.edges)
+}
+
+// The route has the same nodes and edges as part of a measured one.
+pub spec fn is_stretch_of(route: Route, measurements: [Measurement], exact_only: Bool) -> Bool {
+  any measurement in measurements {
+    (measurement.tolerance == 0 or not exact_only)
+      and any from in 0..measurement.route.edges.size { route.starts_at(from, measurement.route) }
+  }
 }
 
 // Returns the finest pieces of the exactly measured routes that are pinned down: every stretch that
@@ -156,11 +199,7 @@ pub fn Survey.runs(self) -> List<Run> {
   }
 
   // The nodes that a run is shown with are those that its edges join.
-  claim every run in result {
-    any measurement in @measurements {
-      any from in 0..measurement.route.edges.size { run.route.starts_at(from, measurement.route) }
-    }
-  }
+  claim every run in result { is_stretch_of(run.route, @measurements, exact_only: true) }
 
   // Each shows an edge's number where this graph has several.
   claim every run in result { run.route.is_marked_for(@graph.edges) }
@@ -177,6 +216,16 @@ pub fn Survey.runs(self) -> List<Run> {
 // Returns the finest pieces of all the measured routes that have a range, which are chosen and
 // ordered as runs are. That includes each edge that has a range.
 pub fn Survey.stretches(self) -> List<Stretch> {
+  claim every stretch in result {
+    stretch.range.is_tight(stretch.route.edges, @measurements)
+      and stretch.range.adds_up(stretch.route.edges, @measurements)
+  }
+
+  claim every stretch in result {
+    is_stretch_of(stretch.route, @measurements, exact_only: false)
+      and stretch.route.is_marked_for(@graph.edges)
+  }
+
   var stretches = List<Stretch>()
   for route in @finest_pieces(@full_basis(), exact_only: false) {
     range = @infer_range(route.edges) else panic("the stretch has a range")
@@ -296,11 +345,19 @@ pub fn Survey.blind_spots(self, permitted: Permitted) -> BlindSpots {
 
 // All the measured routes, whatever their tolerances.
 fn Survey.full_basis(self) -> read Basis {
+  claim every shift: Values {
+    result.allows(shift) == changes_no_total(shift, @measurements)
+  }
+
   if @region is some(region) { region.basis } else { @basis }
 }
 
 // Returns the finest stretches of the measured routes that `basis` spans, each once.
 fn Survey.finest_pieces(self, basis: Basis, exact_only: Bool) -> List<Route> {
+  claim every route in result {
+    is_stretch_of(route, @measurements, exact_only) and route.is_marked_for(@graph.edges)
+  }
+
   shift = basis.shift(edge => Int(splitmix.mix(u64(edge + 1)) >> 1))
   var pieces = List<Route>(), seen = Set<List<Size>>()
   for measurement in @measurements {
@@ -334,9 +391,9 @@ fn pinned_stretches(basis: Basis, edges: [Size], shift: [Integer]) -> List<(Size
 }
 
 fn Survey.infer(self, edges: [Size]) -> Inference? {
-  claim if result is none { is_new_information(edges, @measurements) }
-  claim if result is none { solutions_differ(@measurements, edges) } by {
-    evidence.new_information_is_open(@measurements, edges)
+  claim (result is none) == is_new_information(edges, exact(@measurements))
+  claim if result is none { solutions_differ(exact(@measurements), edges) } by {
+    evidence.new_information_is_open(exact(@measurements), edges)
   }
 
   claim if result is some(found) { all_solutions_agree(@measurements, edges, found.value) }
@@ -349,6 +406,21 @@ fn Survey.infer(self, edges: [Size]) -> Inference? {
 }
 
 fn Survey.infer_range(self, edges: [Size]) -> Range? {
+  claim (result is none) == is_new_information(edges, @measurements)
+  claim if result is none {
+    every total: Fraction { is_reached(@measurements, edges, total) }
+  } by {
+    evidence.any_total_is_reached(
+      @measurements,
+      edges,
+      total.numerator.value(),
+      total.denominator.value(),
+    )
+  }
+
+  claim if result is some(found) { found.is_tight(edges, @measurements) }
+  claim if result is some(found) { found.adds_up(edges, @measurements) }
+
   if @infer(edges) is some(inference) {
     Inference { value, terms, divisor } = inference
     end = Bound {

@@ -14,10 +14,13 @@ fn line() -> List<Measurement> {
 
 fn line_tableau() -> Tableau {
   var tableau = Tableau.new(), one = Integer.from_int(1)
-  tableau.add_independent(10)
-  tableau.add_independent(20)
+  tableau.add_independent(line()[..1])
+  tableau.add_independent(line()[..2])
   terms = [Term { measurement: 0, weight: one }, Term { measurement: 1, weight: one }]
-  tableau.add_combination(terms, one, Fraction.of(30))
+  tableau.add_combination(
+    Combination { terms, divisor: one, allowance: Integer.from_int(2) },
+    line(),
+  )
   tableau
 }
 
@@ -37,7 +40,7 @@ test "once a total is held, other moves leave it alone, also after the draft is 
   var draft = Draft.of(tableau, measurements)
   draft.advance(0, Fraction.of(1))
   expect draft.hold(0, 2) == [1]
-  tableau.apply(draft.into_edits())
+  tableau.apply(draft.into_edits(), measurements)
 
   var later = Draft.of(tableau, measurements)
   later.advance(1, Fraction.of(1))

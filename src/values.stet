@@ -40,6 +40,31 @@ pub spec fn mix(x: Int, a: Values, y: Int, b: Values, denominator: Int) -> Value
   Values { numerators: edges.map(edge => x * a.at(edge) + y * b.at(edge)), denominator }
 }
 
+// Adds just enough of a shift to give `edges` the total `goal` over `divisor`. The routes that the
+// shift doesn't change keep their totals.
+pub spec fn shifted(
+  values: Values,
+  shift: Values,
+  edges: [Size],
+  goal: Int,
+  divisor: Int,
+) -> Values {
+  opaque
+
+  require shift.along(edges) != 0, divisor > 0
+  claim result.along(edges) * divisor == goal * result.denominator
+  claim every route: List<Size> {
+    if shift.along(route) == 0 {
+      result.along(route) * values.denominator == values.along(route) * result.denominator
+    }
+  }
+
+  change = shift.along(edges)
+  gap = goal * values.denominator - divisor * values.along(edges)
+  scale = change * change * divisor
+  mix(scale, values, change * gap, shift, scale * values.denominator)
+}
+
 pub proof fn along_mix(x: Int, a: Values, y: Int, b: Values, denominator: Int, edges: [Size]) {
   require denominator > 0
 

@@ -101,10 +101,11 @@ pub fn Vector.divide(edit self, factor: Integer) {
 
 // The sum of the products of the two vectors' entries. It takes time for the shorter one alone.
 pub fn Vector.times(self, other: Vector) -> Integer {
-  if other.entries.size < @entries.size { return other.times(self) }
+  shorter = if other.entries.size < @entries.size { other } else { self }
+  longer = if other.entries.size < @entries.size { self } else { other }
   var sum = Integer.from_int(0)
-  for position, entry in @entries {
-    if other.entries.get(position) is some(factor) { sum = sum.add(entry.mul(factor)) }
+  for position, entry in shorter.entries {
+    if longer.entries.get(position) is some(factor) { sum = sum.add(entry.mul(factor)) }
   }
 
   sum

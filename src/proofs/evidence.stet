@@ -1,40 +1,100 @@
-// What follows from a route's being new information.
+// What follows from a total's being reached, and from a route's being new information.
 
 part of evidence
+
+// Values fit a measurement exactly when the total that they give its route is within its tolerance.
+pub proof fn fit_if_admitted(values: Values, measurement: Measurement, total: Fraction) {
+  require gives(values, measurement.route.edges, total)
+  claim fit(values, measurement) == admits(measurement, total)
+}
+
+// Each term is off by no more than its allowance, so their sum is too.
+proof fn terms_stay_close(values: Values, terms: [Term], measurements: [Measurement]) {
+  require fit_terms(values, terms, measurements)
+
+  spec total = weighted_total(terms, measurements)
+  spec allowance = weighted_allowance(terms, measurements)
+  claim (total - allowance) * values.denominator
+    <= weighted_along(terms, measurements, values)
+    <= (total + allowance) * values.denominator
+
+  if terms.last() is some(last) {
+    terms_stay_close(values, terms[..terms.size - 1], measurements)
+    term_stays_close(values, last, measurements)
+  }
+}
+
+proof fn term_stays_close(values: Values, term: Term, measurements: [Measurement]) {
+  require term.measurement < measurements.size, fit(values, measurements[term.measurement])
+  claim (term.total(measurements) - term.allowance(measurements)) * values.denominator
+    <= term_along(term, measurements, values)
+    <= (term.total(measurements) + term.allowance(measurements)) * values.denominator
+}
+
+// A measurement that admits the total that all solutions agree on contradicts none of them.
+pub proof fn agreed_total_fits(measurements: [Measurement], next: Measurement, total: Fraction) {
+  require has_solution(measurements), all_solutions_agree(measurements, next.route.edges, total)
+  require admits(next, total)
+  claim has_solution(measurements + [next])
+
+  prove every values: Values {
+    if solves(values, measurements) { solves(values, measurements + [next]) }
+  } by {
+    fit_if_admitted(values, next, total)
+  }
+}
 
 // Its total can be anything, so no measurement of it contradicts the others.
 pub proof fn any_total_fits(measurements: [Measurement], next: Measurement) {
   require has_solution(measurements), is_new_information(next.route.edges, measurements)
   claim has_solution(measurements + [next])
 
+  any_total_is_reached(measurements, next.route.edges, next.total, 1)
+  prove every values: Values {
+    if solves(values, measurements)
+        and values.along(next.route.edges) == next.total * values.denominator {
+      solves(values, measurements + [next])
+    }
+  }
+}
+
+// Some solution gives `edges` the total `goal` over `divisor`.
+pub proof fn any_total_is_reached(
+  measurements: [Measurement],
+  edges: [Size],
+  goal: Int,
+  divisor: Int,
+) {
+  require has_solution(measurements), is_new_information(edges, measurements), divisor > 0
+  claim any moved: Values {
+    solves(moved, measurements) and moved.along(edges) * divisor == goal * moved.denominator
+  }
+
   prove every values: Values {
     every shift: Values {
       if solves(values, measurements)
           and changes_no_total(shift, measurements)
-          and shift.along(next.route.edges) != 0 {
-        has_solution(measurements + [next])
+          and shift.along(edges) != 0 {
+        any moved: Values {
+          solves(moved, measurements) and moved.along(edges) * divisor == goal * moved.denominator
+        }
       }
     }
   } by {
-    shift_to_fit(values, shift, measurements, next)
+    found = shifted(values, shift, edges, goal, divisor)
+    prove every measurement in measurements { fit(found, measurement) } by {
+      same_total_fits(values, found, measurement)
+    }
+
+    prove solves(found, measurements)
   }
 }
 
-// Adds just enough of the shift to close the gap.
-proof fn shift_to_fit(
-  values: Values,
-  shift: Values,
-  measurements: [Measurement],
-  next: Measurement,
-) {
-  require solves(values, measurements), changes_no_total(shift, measurements)
-  require shift.along(next.route.edges) != 0
-  claim has_solution(measurements + [next])
-
-  change = shift.along(next.route.edges)
-  gap = next.total * values.denominator - values.along(next.route.edges)
-  shifted = mix(change, values, gap, shift, change * values.denominator)
-  prove every measurement in measurements + [next] { fit(shifted, measurement) }
+proof fn same_total_fits(a: Values, b: Values, measurement: Measurement) {
+  require fit(a, measurement)
+  require b.along(measurement.route.edges) * a.denominator
+    == a.along(measurement.route.edges) * b.denominator
+  claim fit(b, measurement)
 }
 
 // Adding the shift to one solution gives another, with a different total.
