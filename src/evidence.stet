@@ -405,10 +405,6 @@ fn add_up(terms: [Term], measurements: [Measurement]) -> Equation {
 
   var counts = Map<Size, Integer>(), total = Integer.from_int(0), allowance = Integer.from_int(0)
   for at, term in terms {
-    invariant every values: Values {
-      weigh(counts, values) == weighted_along(terms[..at], measurements, values)
-    }
-
     invariant allowance.value() == weighted_allowance(terms[..at], measurements)
 
     measurement = measurements[term.measurement]

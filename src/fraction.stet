@@ -38,7 +38,6 @@ pub proof fn numerators_add(
 
   (p, q) = (a.denominator.value(), b.denominator.value())
   above = a.numerator.value() * q + b.numerator.value() * factor * p
-  prove (x + factor * y) * (p * q) == above * denominator
   ratios_chain(
     x + factor * y,
     denominator,

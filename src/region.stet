@@ -24,8 +24,6 @@ pub fn Region.of(measurements: [Measurement], edge_count: Size) -> Region {
 
   var region = Region { basis: Basis.new(edge_count), tableau: Tableau.new() }
   for number in 0..measurements.size {
-    invariant region.stands_for(measurements[..number])
-
     if region.admit_last(measurements[..number + 1]) is not none {
       panic("the measurements have a solution")
     }

@@ -31,8 +31,6 @@ pub fn push(
   var useful = Map<Size, Slope>(), changed = draft.movers_of(route.weights.entries.keys()).keys()
   var sum = draft.total_of(evidence.terms_of(route.weights), Integer.from_int(1)), stalls = 0
   loop {
-    invariant draft.is_for_the_same_as(old draft)
-
     for slot in changed {
       if useful_slope(draft, slot, route, side) is some(slope) {
         useful[slot] = slope

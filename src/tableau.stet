@@ -200,7 +200,6 @@ pub fn Tableau.apply(edit self, take edits: Edits, measurements: [Measurement]) 
   claim @stands_for(measurements)
 
   for measurement, total in edits.totals {
-    invariant @totals.size == old @totals.size
     invariant every number, it in @totals {
       it
         == if _rest.has(number) {

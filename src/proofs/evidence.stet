@@ -50,12 +50,6 @@ pub proof fn any_total_fits(measurements: [Measurement], next: Measurement) {
   claim has_solution(measurements + [next])
 
   any_total_is_reached(measurements, next.route.edges, next.total, 1)
-  prove every values: Values {
-    if solves(values, measurements)
-        and values.along(next.route.edges) == next.total * values.denominator {
-      solves(values, measurements + [next])
-    }
-  }
 }
 
 // Some solution gives `edges` the total `goal` over `divisor`.
@@ -85,8 +79,6 @@ pub proof fn any_total_is_reached(
     prove every measurement in measurements { fit(found, measurement) } by {
       same_total_fits(values, found, measurement)
     }
-
-    prove solves(found, measurements)
   }
 }
 

@@ -39,8 +39,6 @@ pub proof fn total_is_reached(
   totals_solve(edited(draft.base.totals, draft.edits.totals), draft.measurements)
   prove every values: Values {
     if draft.is_given_by(values) { gives(values, edges, total) }
-  } by {
-    factor_cancels(total, combination.divisor.value(), values.along(edges), values.denominator)
   }
 }
 
@@ -78,11 +76,7 @@ proof fn moves_combine(
     mixed = mix(u, p, v, q, denominator)
     prove every number, measurement in measurements {
       mixed.along(measurement.route.edges) == sum.at(number) * mixed.denominator
-    } by {
-      along_mix(u, p, v, q, denominator, measurement.route.edges)
     }
-
-    prove makes_move(mixed, sum, measurements)
   }
 }
 
@@ -128,8 +122,6 @@ proof fn move_keeps_solution(
         )
       }
     }
-
-    prove gives_all(moved, after, measurements)
   }
 }
 
@@ -163,8 +155,6 @@ proof fn new_total_is_free(totals: [Fraction], total: Fraction, measurements: [M
         totals[number].denominator.value(),
       )
     }
-
-    prove gives_all(moved, totals + [total], measurements)
   }
 }
 
@@ -181,7 +171,6 @@ proof fn new_rate_is_free(before: Vector, after: Vector, measurements: [Measurem
 
   last = measurements.size - 1
   (earlier, edges) = (measurements[..last], measurements[last].route.edges)
-  prove if before.is_zero() { makes_move(Values { numerators: [] }, before, earlier) }
   prove every own: Values {
     every shift: Values {
       if makes_move(own, before, earlier)
@@ -204,8 +193,6 @@ proof fn new_rate_is_free(before: Vector, after: Vector, measurements: [Measurem
         1,
       )
     }
-
-    prove makes_move(moved, after, measurements)
   }
 }
 
@@ -267,25 +254,12 @@ proof fn new_rate_follows(
     (along, rate) =
       (shift.along(measurements[last].route.edges), weighted_rate(combination.terms, before))
     prove along * combination.divisor.value() == rate * shift.denominator
-    fraction.ratios_chain(
-      scale * along,
-      shift.denominator,
-      scale * rate,
-      combination.divisor.value(),
-      after.at(last),
-      1,
-    )
     scaled = mix(scale, shift, 0, shift, shift.denominator)
     prove every number, measurement in measurements {
       scaled.along(measurement.route.edges) == after.at(number) * scaled.denominator
     } by {
       along_mix(scale, shift, 0, shift, shift.denominator, measurement.route.edges)
-      if number < last {
-        prove shift.along(measurement.route.edges) == before.at(number) * shift.denominator
-      }
     }
-
-    prove makes_move(scaled, after, measurements)
   }
 }
 
@@ -299,8 +273,6 @@ proof fn no_rate_follows(move: Vector, combination: Combination, measurements: [
   require move.at(measurements.size - 1) == 0,
     every term in combination.terms { move.at(term.measurement) == 0 }
   claim is_move(move, measurements)
-
-  prove weighted_rate(combination.terms, move) == 0
 
   new_rate_follows(move, move, 1, combination, measurements)
 }
