@@ -3,7 +3,8 @@
 Often the only thing that can be timed is a whole journey. Give this Stet package a graph and the
 totals along some routes. It works out exactly which edges, or runs of edges, are pinned down,
 predicts other routes, says which edges can never be told apart, and suggests what to measure next.
-It also locates faults from pass-or-fail measurements.
+Where totals are only good to within a tolerance, it gives exact ranges. It also locates faults from
+pass-or-fail measurements.
 
 Add it with `stet add DIR local/pathtotals`, where DIR is this folder.
 
@@ -42,24 +43,56 @@ fn main() {
 [demo/main.stet](demo/main.stet) is a longer example. To try it, run
 `stet build demo/main.stet -o tmp/demo && tmp/demo`.
 
+## Totals with noise
+
+Give a measurement a tolerance, and ask for ranges instead of values.
+
+```stet
+import local/pathtotals { Edge, Graph, Survey }
+
+fn main() {
+  graph = Graph.new([Edge.two_way("A", "B"), Edge.two_way("B", "C")])
+  var survey = Survey.new(graph)
+  survey.record(graph.route(["A", "B"]), 10, tolerance: 1)
+  survey.record(graph.route(["B", "C"]), 20, tolerance: 1)
+  survey.record(graph.route(["A", "B", "C"]), 34, tolerance: 1) catch contradiction {
+    Console.print("{contradiction}")  // m0 + m1 - m2 should be within 3 of 0, but is -4
+  }
+
+  survey.record(graph.route(["A", "B", "C"]), 32, tolerance: 1)
+  if survey.range(graph.edge("A", "B")) is some(range) {
+    Console.print("{range}")                   // 10 to 11
+    Console.print("{range.low}")               // 10, by -m1 + m2
+    Console.print("{range.high.combination}")  // m0
+  }
+}
+```
+
+Each end has a `value` and a `combination`, with its `terms`, `divisor` and `allowance`. The allowance
+is the sum of each tolerance times the size of its weight. Here the low end is -20 + 32, less 2.
+
 ## The calls
 
 Edges, measurements and probes are numbered from 0, in the order that you gave them. A measurement
 that's refused doesn't use up a number: its `Contradiction` calls it by the next one, which then goes
 to the next measurement that's accepted. So look numbers up in `survey.measurements`.
 
-Totals are whole numbers in a unit of your choice, and values are exact fractions. There's no allowance
-for noise, and a value may be negative. A route prints its nodes, and adds an edge's number wherever
-several edges lead from one node to the next, as in `A > B (edge 1) > C`.
+Totals and tolerances are whole numbers in a unit of your choice, and a tolerance is 0 unless you give
+one. Values and the ends of ranges are exact fractions, and may be negative. `value`, `predict` and
+`runs` use only the measurements with tolerance 0, and the other calls use them all. A route prints its
+nodes, and adds an edge's number wherever several edges lead from one node to the next, as in
+`A > B (edge 1) > C`.
 
 | Call | What it gives |
 |-|-|
 | `Graph.new(edges)` | A graph of `Edge.one_way` and `Edge.two_way` edges. A two-way edge has the same value both ways. |
 | `graph.route(nodes)`, `graph.route_along(start, edges)` | A route, which may repeat edges. The second chooses among parallel edges. |
-| `survey.record(route, total)`, `Survey.of(graph, measurements)` | Adds measurements, or fails with a `Contradiction`: a set that can't all be true, with none to spare. |
-| `survey.value(edge)`, `survey.predict(route)` | The value and the combination of measurements that proves it, or none if solutions differ. |
-| `survey.runs()` | The finest pieces of the measured routes that are pinned down, single edges included. |
-| `survey.suggest(permitted)` | A shortest permitted route that adds information, or none if no permitted route would. |
+| `survey.record(route, total, tolerance)`, `Survey.of(graph, measurements)` | Adds measurements, each with its own `tolerance`, or fails with a `Contradiction`: a set that can't all be true, with none to spare. Its `mismatch` exceeds its `allowance` in size. |
+| `survey.value(edge)`, `survey.predict(route)` | The value and the combination of measurements that proves it, or none if the exact measurements leave it open. |
+| `survey.runs()` | The finest pieces of the exactly measured routes that are pinned down, single edges included. |
+| `survey.range(edge)`, `survey.predict_range(route)` | The lowest and the highest total, each with a combination that proves it, or none if it's unbounded. |
+| `survey.stretches()` | The finest pieces of all the measured routes that have a range, each with its range. |
+| `survey.suggest(permitted)` | A shortest permitted route that adds information, which is one with no range yet, or none if no permitted route would. |
 | `survey.plan(permitted)` | The fewest routes that reveal all that the permitted ones can. |
 | `survey.blind_spots(permitted)` | The groups of edges that can never be told apart, and the edges that can never get a value. |
 | `Diagnosis.of(graph, probes)` | Cleared edges, certain culprits, suspects and untested edges, or fails with a `ProbeConflict`. |
@@ -75,20 +108,24 @@ There are three ways to say what may be measured. Endpoints are `:any_two(nodes)
 
 ## How far you can trust it
 
-A *solution* is any rational values for the edges that give the measured totals. The proofs cover
-every call that ends with an answer or a failure. They don't rule out a panic, say nothing about time,
-and rely on the claims of Stet's `big` and standard library.
+A *solution* is any rational values for the edges that put each measured route within its tolerance of
+its total. The proofs cover every call that ends with an answer or a failure. They don't rule out a
+panic, say nothing about time, and rely on the claims of Stet's `big` and standard library.
 
 A `Permitted` keeps a few of the routes that you permit, in `permitted.routes`, to stand for the rest.
 Below, those are its *kept routes*.
 
 **Proved**
 - A survey's measurements always have a solution. `record` and `Survey.of` accept measurements exactly
-  when that stays true. For a route whose total is already known, this uses the first check below.
+  when that stays true. So totals that are all within their tolerances of the truth are never refused.
+  For a route that already has a range, this uses the first three checks below.
 - `record` adds just the measurement that it's given, and one that it refuses leaves the list of
   measurements as it was.
-- `value` and `predict` give none only if two solutions differ on that edge or route.
-- Each of `runs` is a stretch of a measured route, with the same nodes and edges.
+- `value` and `predict` give none only if two solutions of the exact measurements differ on that edge
+  or route.
+- `range` and `predict_range` give none only if solutions can give that edge or route any total at all.
+- Each of `runs` is a stretch of an exactly measured route, and each of `stretches` is one of a measured
+  route, with the same nodes and edges.
 - `suggest` gives a kept route that adds information: the edges can be changed so that its total
   differs and no measured total does. It gives none only if no kept route would.
 - Each route from `plan` is a kept route, and adds information even after all the plan's others are
@@ -100,9 +137,9 @@ Below, those are its *kept routes*.
   step is only tested.
 - A route from `graph.route` or `graph.route_along` has the nodes or edges that you asked for, and
   follows the graph's edges in directions that they allow.
-- A route that you build, a kept route and a run are marked to show an edge's number at exactly the
-  steps where several edges lead that way. So its nodes and those numbers fit no other route through
-  the graph. Turning the marks into text is only tested.
+- A route that you build, a kept route, a run and a stretch are marked to show an edge's number at
+  exactly the steps where several edges lead that way. So its nodes and those numbers fit no other
+  route through the graph. Turning the marks into text is only tested.
 - A cleared edge is sound, and a culprit is faulty, in every choice of faulty edges that explains the
   probes.
 - Every edge on a route that passed is cleared, and every edge that's the only one left on a route
@@ -113,23 +150,33 @@ Below, those are its *kept routes*.
 could cause a panic, but couldn't break these.
 - A value from `value`, `predict` or `runs` is the same in every solution, and the measurements that
   its combination names are enough to force it. Their routes, times their weights, add up edge by edge
-  to the divisor times the route. Their totals add up to the divisor times the value.
+  to the divisor times the route. Their totals add up to the divisor times the value, and their
+  allowance is 0.
+- A range from `range`, `predict_range` or `stretches` holds the total of every solution, so it holds
+  the truth if each total is within its tolerance of that. Some solution reaches each end. An end's
+  weighted routes add up edge by edge to the divisor times the route. Their totals, less or plus the
+  allowance, add up to the divisor times the end. The search keeps a solution as it goes: that edges'
+  values exist for its totals is proved, and that they're within their tolerances is checked.
 - The measurements in a `Contradiction` can't all be true. Their routes, times their weights, cancel
-  edge by edge, and their totals add up to `mismatch`, which isn't 0.
+  edge by edge, and their totals add up to `mismatch`, which exceeds `allowance` in size.
 - The probes in a `ProbeConflict` can't all be true.
 - The routes that `Permitted.between` keeps follow the graph, join your endpoints and never turn
   straight back. Those of `simple_paths_between` follow the graph, join your endpoints, never come
   straight back along the same edge, and never revisit a node, except to end at the start. The two
   checks for coming back are also the claims' definitions of it, so those checks are only tested.
 
-A route, an edge number or a `Permitted` that doesn't fit the graph is refused at run time, by a panic.
+A route, an edge number or a `Permitted` that doesn't fit the graph is refused at run time, by a panic,
+and so is a negative tolerance.
 
 **Only tested,** by examples, and against dense elimination and exhaustive search on small random graphs
 - The kept routes of `between` and `simple_paths_between` stand for all the routes between your
   endpoints, also at a busy node with many parallel edges. If one were missed, `suggest` and `plan`
   could stop early, and `blind_spots` list too much.
 - A suggested route is as short as it can be, and no plan has fewer routes.
-- `runs` finds every finest run, and `blind_spots` finds every pair of inseparable edges.
+- `runs` and `stretches` find every finest piece, in order, and `blind_spots` finds every pair of
+  inseparable edges.
+- The search for a solution or a range's end finishes, and passes the checks above. A refused
+  measurement doesn't change which combinations you're given.
 - A contradiction or a conflict has no member to spare.
 - A valid route or list of endpoints is accepted, `max_steps` limits the search, and a `Permitted` for
   another graph is noticed.
@@ -144,9 +191,20 @@ These times are for networks of 10,000 edges. With a hundred endpoints spread ov
 Recording its whole plan, or finding every value, takes about a quarter of a second.
 With links that are pairs of one-way edges, and any two of 400 endpoints spread over the network, the
 plan and the blind spots take under a second, `Permitted.between` included.
+Recording a plan three times over with noise, and then finding every edge's range, takes about a second
+on the grid and less on the others. A survey that has no tolerance pays nothing for them.
+
+Overlapping routes with tolerances cost more. Take a backbone of 200 nodes joined by a random tree and
+100 more links, and the 1,225 shortest routes among 50 of them, each off by up to 100. Recording them
+takes under a second, and so does any one range.
 [test/large.stet](test/large.stet) measures these.
 
-Four things cost far more:
+Five things cost far more:
+- **Many more overlapping routes with tolerances.** On that backbone, `stretches` finds some 180 ranges,
+  and took 15 to 60 seconds. With 300 nodes and 2,775 routes, recording took 6 seconds and a range up to
+  4. With 400 nodes and 4,950 routes, each took 25 seconds. On 10,000 edges, adding a second plan for
+  other endpoints took 5 seconds on a grid, and then a range took up to 2. On a mesh, just 4,000 of its
+  routes took 36 seconds, and each thousand took several times as long as the one before.
 - **Pairs that have little in common** each need a search of their own. On a mesh or a grid of two-way
   edges, 1,000 took 20 seconds. On a grid of one-way edges, 100 took 100 seconds. If you mean every
   pair of some nodes, use `:any_two`.

@@ -1,6 +1,6 @@
 // Infers the values of a graph's edges, such as their delays, from totals that were measured along
-// whole routes. Start with a Graph, and then make a Survey for totals, or a Diagnosis for
-// pass-or-fail measurements.
+// whole routes, exactly or within a tolerance. Start with a Graph, and then make a Survey for
+// totals, or a Diagnosis for pass-or-fail measurements.
 
 pub module
 

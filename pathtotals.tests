@@ -19,10 +19,24 @@ test "the README's example gives what it says" {
   expect Diagnosis.of(star, probes).culprits == [2]
 }
 
+test "the README's example with noise gives what it says" {
+  line = Graph.new([Edge.two_way("A", "B"), Edge.two_way("B", "C")])
+  var measured = Survey.new(line)
+  measured.record(line.route(["A", "B"]), 10, tolerance: 1)
+  measured.record(line.route(["B", "C"]), 20, tolerance: 1)
+  expect measured.record(line.route(["A", "B", "C"]), 34, tolerance: 1) fails Contradiction(found)
+    and "{found}" == "m0 + m1 - m2 should be within 3 of 0, but is -4"
+
+  measured.record(line.route(["A", "B", "C"]), 32, tolerance: 1)
+  range = measured.range(line.edge("A", "B")) else panic("the edge was measured")
+  expect "{range}" == "10 to 11" and "{range.low}" == "10, by -m1 + m2"
+  expect "{range.high.combination}" == "m0" and range.low.combination.allowance.to_int() == 2
+}
+
 test "a graph with no edges has nothing to report" {
   empty = Survey.new(Graph.new([]))
   nothing = Permitted.between(empty.graph, :any_two([]))
-  expect empty.runs().is_empty() and empty.suggest(nothing) is none
+  expect empty.runs().is_empty() and empty.stretches().is_empty() and empty.suggest(nothing) is none
   expect empty.blind_spots(nothing)
     == BlindSpots { inseparable: [], never_crossed: [], never_pinned: [] }
 }

@@ -49,7 +49,7 @@ pub fn Region.admit_last(edit self, measurements: [Measurement]) -> Combination?
     return none
   }
 
-  combination = checked(edges, :low, expansion, earlier).combination
+  combination = checked(edges, :low, expansion, earlier).combination  // Either side would do.
   var draft = Draft.of(@tableau, earlier), last_move: Size? = none
   if next.side_passed_by(draft.total_of(combination.terms, combination.divisor)) is some(side) {
     last_move = simplex.push(edit draft, expansion, side.opposite(), next.limit(side))

@@ -14,8 +14,8 @@ data Slope { rate: Integer, steepness: F64 }
 // The measurement whose limit a move meets first, and after how many steps.
 data Stop { measurement: Size, steps: Fraction }
 
-// Moves a route's total as far to one side as it can go. If it gets to `goal`, it stops
-// there, and returns the move that took it there.
+// Moves a route's total as far to one side as it can go. If it gets to `goal`, it stops there, and
+// returns the move that took it there.
 //
 // Taking the steepest move is quick, but where many limits meet it could go round in circles. So
 // after `patience` moves in a row that get nowhere, this follows Bland's rule, which never does.
