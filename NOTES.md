@@ -1,11 +1,11 @@
 # Notes
 
 ## Open questions about the spec
-- Does "builds unchanged" cover a program that takes a `Measurement` or a `Contradiction` apart by a
-  pattern that lists every field, as in `Measurement { route, total } = m`? Each record gains a field,
-  and Stet then asks for a `..` in such a pattern. Building the records, reading their fields and
-  printing them are as they were. Keeping the tolerances in a list of their own would spare the first
-  pattern, but `Survey.of(graph, survey.measurements)` would then lose them silently.
+- What if a correction contradicts the other measurements? The ticket lets me correct "any accepted
+  measurement", but accepting that one would break rule 3, and dropping the others would break rule 11.
+  So it's refused with a `Contradiction`, and changes nothing. Two wrong totals that bear each other out
+  then take three corrections: widen one's tolerance, correct the other, and correct the first. Is
+  that enough, or should one call correct several at once?
 
 ## Rules that must always hold
 A solution is any values for the edges, negative or not, that put every measured route within its
@@ -18,7 +18,7 @@ tolerance of its total, ends included.
    range yet. I'm only told that there's none when every permitted path has a range, even at a busy
    node with many parallel edges.
 3. Measurements that can't all be true within their tolerances are never accepted, even if every two of
-   them could be, and the set that I'm shown really can't all be true.
+   them could be, and the set that I'm shown really can't all be true. That goes for corrections too.
 4. Edges that I'm told can never be told apart can't be, by any measurement that I've made or permitted.
 5. A faulty edge is never cleared, and a sound edge is never called a culprit.
 6. No route that I'm offered from `Permitted.between` turns straight back, however I entered the links.
@@ -27,6 +27,8 @@ tolerance of its total, ends included.
 8. If every total is within its tolerance of the truth, none is refused, and the truth lies in every
    range that I'm given.
 9. A range is never wider than my measurements allow: some solution reaches each end.
+10. Once a measurement is corrected, no answer that I ask for rests on its old total or its old tolerance.
+11. A correction never changes, drops or renumbers any other measurement.
 
 ## Other rules
 - A total with no tolerance is exact, so two that disagree by 1 contradict each other. A value or an end
@@ -34,7 +36,8 @@ tolerance of its total, ends included.
 - A measurement that repeats what's known is accepted and gets a number. A value's combination uses
   only the measurements with tolerance 0 that the earlier such ones didn't settle. A range's may use any.
 - The order of recording never changes a range's ends, but it may change which combination proves them.
-- One contradiction is reported at a time: the first, in the order of recording.
+- One contradiction is reported at a time: the first, in the order of recording. A corrected
+  measurement keeps its place in that order, so the set for a refused correction may end with a later one.
 - Edges can't be told apart if every measured or permitted route crosses them together, in the same
   proportion. They needn't be neighbors. Edges that no route crosses are listed separately.
 - A run is a stretch of a route measured with tolerance 0 that can't be cut into two pinned stretches.
@@ -60,7 +63,8 @@ tolerance of its total, ends included.
 - A probe fails exactly when its route has a faulty edge, and any number of edges may be faulty. So an
   edge stays a suspect even if a culprit already explains its route's failure.
 - It's the caller's mistake, and a panic, to pass a route, an edge number or a `Permitted` that doesn't
-  fit the survey's graph, or a negative tolerance.
+  fit the survey's graph, a number that no measurement has, or a negative tolerance.
+- A correction takes no longer than about the time to record the whole survey afresh.
 - The size that matters is 10,000 edges, with a few hundred endpoints and short routes. The slow cases
   in README.md are accepted as limits. There, recording a plan three times over with noise and finding
   every edge's range takes under ten seconds. With the 1,225 shortest routes among 50 of 200 nodes,
