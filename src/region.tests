@@ -1,4 +1,4 @@
-// Surveys whose measurements have tolerances.
+// Surveys whose measurements have tolerances, or are corrected.
 
 import big { Integer }
 import random
@@ -354,4 +354,126 @@ test "stretches are the runs that exact totals would give, each with its range" 
   stretches = survey.stretches()
   expect stretches.map(it => it.route) == survey.without_tolerances().runs().map(it => it.route)
   expect stretches.all(it => survey.predict_range(it.route) == it.range)
+}
+
+// Returns the contradiction's text, or "accepted".
+fn Survey.offer_correction(edit self, number: Int, total: Int, tolerance: Int? = none) -> Text {
+  @correct(number, total, tolerance) catch found { return "{found}" }
+  "accepted"
+}
+
+fn Survey.figures(self) -> List<Text> { @measurements.map(it => "{it.total}±{it.tolerance}") }
+
+fn Survey.shown_value(self, edge: Size) -> Text { @value(edge).map(it => "{it}") else "open" }
+
+test "a corrected total replaces the wrong one, under the same number" {
+  var survey = Survey.new(graph_of("A-X B-X C-X"))
+  survey.time("A X B", 4)
+  survey.time("B X C", 6)
+  survey.time("A X C", 50)
+  expect survey.shown_value(0) == "24 = (m0 - m1 + m2) / 2"
+
+  survey.correct(2, 5)
+  expect survey.shown_value(0) == "3/2 = (m0 - m1 + m2) / 2"
+  expect survey.figures() == ["4±0", "6±0", "5±0"]
+  expect survey.measurements.map(it => "{it.route}") == ["A > X > B", "B > X > C", "A > X > C"]
+}
+
+test "a correction keeps the tolerance, and what was refused can be recorded again" {
+  var survey = Survey.new(graph_of("A-B B-C"))
+  survey.time("A B", 100, 1)
+  survey.time("B C", 20, 1)
+  expect survey.offer("A B C", 30, 1) == "m0 + m1 - m2 should be within 3 of 0, but is 90"
+
+  survey.correct(0, 10)
+  expect survey.figures() == ["10±1", "20±1"]
+  expect shown(survey.range_along("A B C")) == "28 to 32"
+
+  survey.time("A B C", 30, 1)
+  expect survey.figures() == ["10±1", "20±1", "30±1"]
+  expect shown(survey.range_along("A B C")) == "29 to 31"
+}
+
+test "a measurement can be corrected twice, and its range follows" {
+  var survey = Survey.new(graph_of("A-B"))
+  survey.time("A B", 10, 1)
+  survey.time("A B", 12, 2)
+  expect shown(survey.range(0)) == "10 to 11"
+
+  survey.correct(0, 14, tolerance: 1)
+  expect shown(survey.range(0)) == "13 to 14" and proofs(survey.range(0)) == ["m0", "m1"]
+
+  survey.correct(0, 12, tolerance: 5)
+  expect shown(survey.range(0)) == "10 to 14" and proofs(survey.range(0)) == ["m1", "m1"]
+}
+
+test "a measurement that's given a tolerance no longer proves a value" {
+  var survey = Survey.new(graph_of("A-B"))
+  survey.time("A B", 10)
+  survey.time("A B", 10)
+  expect survey.shown_value(0) == "10 = m0"
+
+  survey.correct(0, 11, tolerance: 2)
+  expect survey.shown_value(0) == "10 = m1"
+
+  survey.correct(1, 10, tolerance: 2)
+  expect survey.value(0) is none and survey.runs().is_empty()
+  expect shown(survey.range(0)) == "9 to 12"
+}
+
+test "a measurement that's made exact gives values and runs" {
+  var survey = Survey.new(graph_of("A-B B-C"))
+  survey.time("A B C", 30, 2)
+  survey.time("B C", 10)
+  expect survey.value(0) is none and shown(survey.range(0)) == "18 to 22"
+
+  survey.correct(0, 31, tolerance: 0)
+  expect survey.shown_value(0) == "21 = m0 - m1"
+  expect survey.runs().map(run => "{run.route}") == ["A > B", "B > C"]
+}
+
+test "a correction to the same figures changes nothing" {
+  var survey = Survey.new(graph_of("A-B"))
+  survey.time("A B", 10, 1)
+  survey.correct(0, 10, tolerance: 1)
+  expect shown(survey.range(0)) == "9 to 11" and survey.figures() == ["10±1"]
+}
+
+test "correcting a number that no measurement has, or to a negative tolerance, is a mistake" {
+  sim.allow_panics(1)
+  (number, tolerance) = each((1, 1), (-1, 1), (Int.max_value(), 1), (0, -1), (0, Int.min_value()))
+  expect tasks.isolated(() => {
+    var survey = Survey.new(graph_of("A-B"))
+    _ = survey.offer("A B", 10, 1)
+    _ = survey.offer_correction(number, 10, tolerance)
+  }) fails _
+}
+
+test "a correction that contradicts the others is refused, and changes nothing" {
+  var survey = Survey.new(graph_of("A-B B-C C-D"))
+  survey.time("A B", 10, 1)
+  survey.time("C D", 7)
+  survey.time("B C", 20, 1)
+  survey.time("A B C", 33, 1)
+  before = copy survey
+  (number, total, tolerance, expected) = each(
+    (0, 50, 1, "m0 + m2 - m3 should be within 3 of 0, but is 37"),
+    (3, 26, 1, "m0 + m2 - m3 should be within 3 of 0, but is 4"),
+    (2, 20, 0, "m0 + m2 - m3 should be within 2 of 0, but is -3"),
+  )
+
+  expect survey.offer_correction(number, total, tolerance) == expected
+  expect survey == before
+}
+
+test "two wrong totals that agree are corrected by widening one of them first" {
+  var survey = Survey.new(graph_of("A-B"))
+  survey.time("A B", 100)
+  survey.time("A B", 100)
+  expect survey.offer_correction(0, 10) == "m0 - m1 should be 0, but is -90"
+
+  survey.correct(1, 100, tolerance: Int.max_value())
+  survey.correct(0, 10)
+  survey.correct(1, 10, tolerance: 0)
+  expect survey.shown_value(0) == "10 = m0" and survey.figures() == ["10±0", "10±0"]
 }

@@ -124,6 +124,22 @@ fn refuse_last(
   found
 }
 
+// Gives a measurement a new total, and a new tolerance unless that's left out. The survey is then
+// just as if these had been recorded in the first place, and getting there takes about as long.
+// If they contradict the other measurements, this changes nothing, and fails with a set that can't
+// all be true and has none to spare. In that set, `number` stands for the new figures.
+pub fn Survey.correct(edit self, number: Size, total: Int, tolerance: Tolerance? = none)
+    fails Contradiction {
+  require number < @measurements.size
+
+  var corrected = copy @measurements
+  corrected[number].total = total
+  if tolerance is some(given) { corrected[number].tolerance = given }
+
+  // The basis and the region depend on the old figures, so neither is kept.
+  self = Survey.of(@graph, corrected)
+}
+
 // Returns an edge's value and the combination that proves it, or none if solutions differ on it.
 // Like `predict` and `runs`, this uses only the measurements with tolerance 0.
 pub fn Survey.value(self, edge: Size) -> Inference? {
