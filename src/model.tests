@@ -71,6 +71,13 @@ pub fn Span.add(edit self, take row: List<Int>) -> Bool {
 // A measured route, whose total may be off by up to its tolerance.
 pub data Reading { edges: List<Size>, total: Int, tolerance: Int }
 
+// One reading gets a new total, and keeps its tolerance unless it's given another.
+pub fn corrected(readings: [Reading], number: Size, total: Int, tolerance: Int?) -> List<Reading> {
+  wrong = readings[number]
+  right = Reading { edges: wrong.edges, total, tolerance: tolerance else wrong.tolerance }
+  readings[..number] + [right] + readings[number + 1..]
+}
+
 // Values for the edges, over a positive denominator.
 pub data Point { numerators: List<Int>, denominator: Int }
 

@@ -200,6 +200,18 @@ fn small(number: Integer) -> Int {
   number.to_int() else panic("a small survey has small numbers")
 }
 
+// The set can't all be true, has none to spare, and adds up as it says.
+fn expect_minimal(found: Contradiction, offered: [Reading], edge_count: Size) {
+  named = found.measurements().map(number => offered[number])
+  expect model.corners(named, edge_count).is_empty()
+  for i in 0..named.size {
+    expect not model.corners(named[..i] + named[i + 1..], edge_count).is_empty()
+  }
+
+  expect sums(found.terms, offered, edge_count)
+    == (List.filled(edge_count, 0), small(found.mismatch), small(found.allowance))
+}
+
 test "just what has a solution is accepted, and a refused set has none to spare" (seed: Int) {
   var rng = random.new(seed)
   var survey = Survey.new(random_graph(edit rng))
@@ -208,14 +220,7 @@ test "just what has a solution is accepted, and a refused set has none to spare"
     offered = survey.measurements.map(reading) + [reading(next)]
     before = copy survey
     survey.record(next.route, next.total, next.tolerance) catch found {
-      named = found.measurements().map(number => offered[number])
-      expect model.corners(named, edge_count).is_empty()
-      for i in 0..named.size {
-        expect not model.corners(named[..i] + named[i + 1..], edge_count).is_empty()
-      }
-
-      expect sums(found.terms, offered, edge_count)
-        == (List.filled(edge_count, 0), small(found.mismatch), small(found.allowance))
+      expect_minimal(found, offered, edge_count)
       expect survey == before
       continue
     }
@@ -476,4 +481,55 @@ test "two wrong totals that agree are corrected by widening one of them first" {
   survey.correct(0, 10)
   survey.correct(1, 10, tolerance: 0)
   expect survey.shown_value(0) == "10 = m0" and survey.figures() == ["10±0", "10±0"]
+}
+
+test "just the corrections that have a solution are accepted, and the rest stays" (seed: Int) {
+  var rng = random.new(seed)
+  graph = random_graph(edit rng)
+  var survey = survey_of(graph, random_measurements(graph, 1 + rng.below(7), edit rng))
+  for _ in 0..4 {
+    before = copy survey
+    number = rng.below(survey.measurements.size)
+    total = survey.measurements[number].total + rng.below(13) - 6
+    tolerance = if rng.chance(0.4) { none } else { rng.below(4) }
+    offered = model.corrected(survey.measurements.map(reading), number, total, tolerance)
+    survey.correct(number, total, tolerance) catch found {
+      expect_minimal(found, offered, graph.edges.size)
+      expect found.measurements().has(number) and survey == before
+      continue
+    }
+
+    expect not model.corners(offered, graph.edges.size).is_empty()
+    expect survey.measurements.map(reading) == offered
+    expect survey.measurements.map(it => it.route) == before.measurements.map(it => it.route)
+  }
+}
+
+test "a corrected survey answers, and goes on, as if it never had the old figures" (seed: Int) {
+  var rng = random.new(seed)
+  graph = random_graph(edit rng)
+  offers = random_measurements(graph, 20, edit rng)
+  var survey = survey_of(graph, offers[..1 + rng.below(12)])
+  for _ in 0..4 {
+    number = rng.below(survey.measurements.size)
+    total = survey.measurements[number].total + rng.below(7) - 3
+    _ = survey.offer_correction(number, total, rng.below(4))
+  }
+
+  var fresh = Survey.of(graph, survey.measurements)
+  for next in offers[12..] {
+    for edge in 0..graph.edges.size {
+      expect survey.value(edge) == fresh.value(edge) and survey.range(edge) == fresh.range(edge)
+    }
+
+    expect survey.predict(next.route) == fresh.predict(next.route)
+    expect survey.predict_range(next.route) == fresh.predict_range(next.route)
+    expect survey.runs() == fresh.runs() and survey.stretches() == fresh.stretches()
+    expect survey.verdict_on(next) == fresh.verdict_on(next)
+  }
+}
+
+fn Survey.verdict_on(edit self, next: Measurement) -> Contradiction? {
+  @record(next.route, next.total, next.tolerance) catch found { return found }
+  none
 }
