@@ -132,12 +132,17 @@ pub fn Survey.correct(edit self, number: Size, total: Int, tolerance: Tolerance?
     fails Contradiction {
   require number < @measurements.size
 
-  var corrected = copy @measurements
-  corrected[number].total = total
-  if tolerance is some(given) { corrected[number].tolerance = given }
-
   // The basis and the region depend on the old figures, so neither is kept.
-  self = Survey.of(@graph, corrected)
+  var fresh = Survey.new(copy @graph)
+  for at, measurement in @measurements {
+    if at == number {
+      fresh.record(measurement.route, total, tolerance else measurement.tolerance)
+    } else {
+      fresh.record(measurement.route, measurement.total, measurement.tolerance)
+    }
+  }
+
+  self = fresh
 }
 
 // Returns an edge's value and the combination that proves it, or none if solutions differ on it.

@@ -90,8 +90,9 @@ fn run(network: Network, edit rng: random.Rng) {
   lap(edit start, "plan: {plan.size} routes")
 
   measurements = plan.map(route => Measurement { route, total: total_of(route, delays) })
-  survey = Survey.of(graph, measurements)
+  var survey = Survey.of(graph, measurements)
   lap(edit start, "Survey.of")
+  spoil_and_correct(edit survey, 0, edit start)
   if survey.suggest(permitted) is not none { panic("the plan left something to learn") }
   lap(edit start, "suggest")
 
@@ -115,8 +116,9 @@ fn run(network: Network, edit rng: random.Rng) {
   lap(edit start, "Diagnosis.of")
 
   var errors = random.new(2)
-  noisy = Survey.of(graph, with_noise(plan + plan + plan, delays, :even, edit errors))
+  var noisy = Survey.of(graph, with_noise(plan + plan + plan, delays, :even, edit errors))
   lap(edit start, "Survey.of, three times over with noise")
+  spoil_and_correct(edit noisy, 0, edit start)
   for edge, delay in delays {
     range = noisy.range(edge)
     if (range is none) != (survey.value(edge) is none) {
@@ -130,6 +132,15 @@ fn run(network: Network, edit rng: random.Rng) {
   stretches = noisy.stretches()
   for stretch in stretches { check_holds(stretch.range, total_of(stretch.route, delays)) }
   lap(edit start, "stretches: {stretches.size}")
+}
+
+// Makes a measurement wrong, with a tolerance that lets it be, and then puts it right again.
+fn spoil_and_correct(edit survey: Survey, number: Size, edit start: MonotonicTime) {
+  right = copy survey.measurements[number]
+  survey.correct(number, right.total + 5_000, right.tolerance + 5_000)
+  lap(edit start, "correct m{number}, to a wide tolerance")
+  survey.correct(number, right.total, right.tolerance)
+  lap(edit start, "correct m{number}, back again")
 }
 
 const tolerance = 100
@@ -202,6 +213,23 @@ fn shortest_routes(graph: Graph, ends: [Text]) -> List<Route> {
   routes
 }
 
+// The first total is far off, so good ones are refused until it's corrected.
+fn run_wrong_start(graph: Graph, measurements: [Measurement], delays: [Int]) {
+  var start = Clock.monotonic(), survey = Survey.new(graph), refused = List<Measurement>()
+  for number, next in measurements {
+    error = if number == 0 { 5_000 } else { 0 }
+    survey.record(next.route, next.total + error, next.tolerance) catch _ { refused.push(next) }
+  }
+
+  lap(edit start, "record, after a wrong total: {refused.size} refused")
+  survey.correct(0, measurements[0].total)
+  lap(edit start, "correct that total")
+  for next in refused { survey.record(next.route, next.total, next.tolerance) }
+  lap(edit start, "record those again")
+  route = measurements[0].route
+  check_holds(survey.predict_range(route) else panic("it was measured"), total_of(route, delays))
+}
+
 // Measures far more routes than it takes to settle them, so that each range depends on many.
 fn run_backbone(node_count: Size, noise: Noise, is_shuffled: Bool, edit rng: random.Rng) {
   graph = backbone(node_count, edit rng)
@@ -212,10 +240,14 @@ fn run_backbone(node_count: Size, noise: Noise, is_shuffled: Bool, edit rng: ran
   if is_shuffled { rng.shuffle(edit routes) }
   order = if is_shuffled { "shuffled" } else { "in order" }
   Console.print("backbone: {graph.edges.size} edges, {routes.size} routes {order}, {noise} noise")
+  measurements = with_noise(routes, delays, noise, edit rng)
+  run_wrong_start(graph, measurements, delays)
   var start = Clock.monotonic()
 
-  var survey = Survey.of(graph, with_noise(routes, delays, noise, edit rng))
+  var survey = Survey.of(graph, measurements)
   lap(edit start, "Survey.of")
+  spoil_and_correct(edit survey, 0, edit start)
+  spoil_and_correct(edit survey, routes.size - 1, edit start)
   var slowest = 0ms
   for route in routes[..20] {
     began = Clock.monotonic()
