@@ -131,10 +131,45 @@ fn refuse_last(
 pub fn Survey.correct(edit self, number: Size, total: Int, tolerance: Tolerance? = none)
     fails Contradiction {
   require number < @measurements.size
+  spec wrong = (old @measurements)[number]
+  spec right = Measurement { route: wrong.route, total, tolerance: tolerance else wrong.tolerance }
+  spec offered = (old @measurements)[..number] + [right] + (old @measurements)[number + 1..]
+  claim succeeds == has_solution(offered)
+  claim if succeeds { @measurements == offered } else { identical(self, old self) }
+  claim identical(@graph, old @graph)
+  claim if fails Contradiction(found) { found.is_real(offered) }
+  claim if fails Contradiction(found) { found.adds_up(offered) }
+  claim if fails Contradiction(found) {
+    any term in found.terms { term.measurement == number }
+  }
+
+  // No other measurement is changed, dropped or renumbered.
+  claim @measurements.size == old @measurements.size
+  claim every other, measurement in old @measurements {
+    other == number or @measurements[other] == measurement
+  }
+
+  // Nobody is stuck with a total, since its tolerance can always be widened.
+  claim if (total - wrong.total).abs() <= right.tolerance - wrong.tolerance { succeeds }
+
+  prove if (total - wrong.total).abs() <= right.tolerance - wrong.tolerance {
+    has_solution(offered)
+  } by {
+    evidence.wider_one_fits(@measurements, number, right)
+  }
 
   // The basis and the region depend on the old figures, so neither is kept.
   var fresh = Survey.new(copy @graph)
   for at, measurement in @measurements {
+    invariant fresh.measurements == offered[..at] and identical(fresh.graph, @graph)
+
+    prove fresh.measurements + [if at == number { right } else { measurement }] == offered[..at + 1]
+    prove every found: Contradiction {
+      if found.adds_up(offered[..at + 1]) { found.adds_up(offered) }
+    } by {
+      evidence.later_ones_add_nothing(found.terms, offered, at + 1)
+    }
+
     if at == number {
       fresh.record(measurement.route, total, tolerance else measurement.tolerance)
     } else {

@@ -31,6 +31,21 @@ proof fn term_stays_close(values: Values, term: Term, measurements: [Measurement
     <= (term.total(measurements) + term.allowance(measurements)) * values.denominator
 }
 
+// Terms that name only the first `count` measurements add up the same, whatever follows those.
+pub proof fn later_ones_add_nothing(terms: [Term], measurements: [Measurement], count: Int) {
+  require 0 <= count <= measurements.size, every term in terms { term.measurement < count }
+  claim weighted_total(terms, measurements) == weighted_total(terms, measurements[..count])
+  claim weighted_allowance(terms, measurements) == weighted_allowance(terms, measurements[..count])
+  claim every edge: Size {
+    weighted_crossings(terms, measurements, edge)
+      == weighted_crossings(terms, measurements[..count], edge)
+  }
+
+  if terms.size > 0 {
+    later_ones_add_nothing(terms[..terms.size - 1], measurements, count)
+  }
+}
+
 // A measurement that admits the total that all solutions agree on contradicts none of them.
 pub proof fn agreed_total_fits(measurements: [Measurement], next: Measurement, total: Fraction) {
   require has_solution(measurements), all_solutions_agree(measurements, next.route.edges, total)
@@ -41,6 +56,24 @@ pub proof fn agreed_total_fits(measurements: [Measurement], next: Measurement, t
     if solves(values, measurements) { solves(values, measurements + [next]) }
   } by {
     fit_if_admitted(values, next, total)
+  }
+}
+
+// A measurement that admits all that one did can take its place.
+pub proof fn wider_one_fits(measurements: [Measurement], number: Size, wider: Measurement) {
+  require has_solution(measurements), number < measurements.size
+  require wider.route == measurements[number].route
+  require (wider.total - measurements[number].total).abs()
+    <= wider.tolerance - measurements[number].tolerance
+  claim has_solution(measurements[..number] + [wider] + measurements[number + 1..])
+
+  prove every values: Values {
+    if solves(values, measurements) {
+      solves(values, measurements[..number] + [wider] + measurements[number + 1..])
+    }
+  } by {
+    prove fit(values, measurements[number])
+    prove fit(values, wider)
   }
 }
 
