@@ -66,15 +66,6 @@ pub proof fn wider_one_fits(measurements: [Measurement], number: Size, wider: Me
   require (wider.total - measurements[number].total).abs()
     <= wider.tolerance - measurements[number].tolerance
   claim has_solution(measurements[..number] + [wider] + measurements[number + 1..])
-
-  prove every values: Values {
-    if solves(values, measurements) {
-      solves(values, measurements[..number] + [wider] + measurements[number + 1..])
-    }
-  } by {
-    prove fit(values, measurements[number])
-    prove fit(values, wider)
-  }
 }
 
 // Its total can be anything, so no measurement of it contradicts the others.
