@@ -71,13 +71,48 @@ fn main() {
 Each end has a `value` and a `combination`, with its `terms`, `divisor` and `allowance`. The allowance
 is the sum of each tolerance times the size of its weight. Here the low end is -20 + 32, less 2.
 
+## Correcting a measurement
+
+A wrong total is accepted if nothing contradicts it yet. Give its number and the right total, and the
+survey goes on as if you'd recorded that in the first place.
+
+```stet
+import local/pathtotals { Edge, Graph, Survey }
+
+fn main() {
+  graph = Graph.new([Edge.two_way("A", "B"), Edge.two_way("B", "C")])
+  whole = graph.route(["A", "B", "C"])
+  var survey = Survey.new(graph)
+  survey.record(graph.route(["A", "B"]), 100, tolerance: 1)  // This is m0, and should be 10.
+  survey.record(graph.route(["B", "C"]), 20, tolerance: 1)
+  survey.record(whole, 30, tolerance: 1) catch contradiction {
+    Console.print("{contradiction}")  // m0 + m1 - m2 should be within 3 of 0, but is 90
+  }
+
+  survey.correct(0, 10)                   // It keeps its tolerance, unless you give another.
+  survey.record(whole, 30, tolerance: 1)  // What was refused has to be recorded again.
+  if survey.predict_range(whole) is some(range) {
+    Console.print("{range}")  // 29 to 31
+  }
+
+  survey.correct(1, 50, tolerance: 2) catch contradiction {
+    Console.print("{contradiction}")  // m0 + m1 - m2 should be within 4 of 0, but is 30
+  }
+}
+```
+
+A correction that contradicts the other measurements is refused, and changes nothing. In its
+`Contradiction`, the number that you gave stands for the figures that you offered. If the fault is in
+another measurement of that set, correct that one first. If two wrong totals bear each other out, give
+one a wide tolerance, correct the other, and then correct the first.
+
 ## The calls
 
 Edges, measurements and probes are numbered from 0, in the order that you gave them. A measurement
 that's refused doesn't use up a number: its `Contradiction` calls it by the next one, which then goes
 to the next measurement that's accepted. So look numbers up in `survey.measurements`.
 
-Totals and tolerances are whole numbers in a unit of your choice, and a tolerance is 0 unless you give
+Totals and tolerances are whole numbers in a unit of your choice, and a tolerance is 0 unless you record
 one. Values and the ends of ranges are exact fractions, and may be negative. `value`, `predict` and
 `runs` use only the measurements with tolerance 0, and the other calls use them all. A route prints its
 nodes, and adds an edge's number wherever several edges lead from one node to the next, as in
@@ -88,6 +123,7 @@ nodes, and adds an edge's number wherever several edges lead from one node to th
 | `Graph.new(edges)` | A graph of `Edge.one_way` and `Edge.two_way` edges. A two-way edge has the same value both ways. |
 | `graph.route(nodes)`, `graph.route_along(start, edges)` | A route, which may repeat edges. The second chooses among parallel edges. |
 | `survey.record(route, total, tolerance)`, `Survey.of(graph, measurements)` | Adds measurements, each with its own `tolerance`, or fails with a `Contradiction`: a set that can't all be true, with none to spare. Its `mismatch` exceeds its `allowance` in size. |
+| `survey.correct(number, total, tolerance)` | Replaces a measurement's total, and its tolerance if you give one, or fails with a `Contradiction` in the same way. It keeps its number and its route. |
 | `survey.value(edge)`, `survey.predict(route)` | The value and the combination of measurements that proves it, or none if the exact measurements leave it open. |
 | `survey.runs()` | The finest pieces of the exactly measured routes that are pinned down, single edges included. |
 | `survey.range(edge)`, `survey.predict_range(route)` | The lowest and the highest total, each with a combination that proves it, or none if it's unbounded. |
@@ -116,11 +152,16 @@ A `Permitted` keeps a few of the routes that you permit, in `permitted.routes`, 
 Below, those are its *kept routes*.
 
 **Proved**
-- A survey's measurements always have a solution. `record` and `Survey.of` accept measurements exactly
-  when that stays true. So totals that are all within their tolerances of the truth are never refused.
-  For a route that already has a range, this uses the first three checks below.
+- A survey's measurements always have a solution. `record`, `Survey.of` and `correct` accept figures
+  exactly when that stays true. So totals that are all within their tolerances of the truth are never
+  refused. For a route that already has a range, this uses the first three checks below.
 - `record` adds just the measurement that it's given, and one that it refuses leaves the list of
   measurements as it was.
+- `correct` puts just the figures that you give in the list of measurements, and never changes, drops
+  or renumbers another. Each promise here about a survey's answers is about the list as it then stands,
+  so no value, range or verdict rests on the old figures.
+- A correction that's refused changes nothing, and its `Contradiction` names that measurement. One that
+  allows every total that the old figures did is never refused.
 - `value` and `predict` give none only if two solutions of the exact measurements differ on that edge
   or route.
 - `range` and `predict_range` give none only if solutions can give that edge or route any total at all.
@@ -165,8 +206,8 @@ could cause a panic, but couldn't break these.
   straight back along the same edge, and never revisit a node, except to end at the start. The two
   checks for coming back are also the claims' definitions of it, so those checks are only tested.
 
-A route, an edge number or a `Permitted` that doesn't fit the graph is refused at run time, by a panic,
-and so is a negative tolerance.
+A route, an edge number or a `Permitted` that doesn't fit the graph is refused at run time, by a panic.
+So is a negative tolerance, or a number that no measurement has.
 
 **Only tested,** by examples, and against dense elimination and exhaustive search on small random graphs
 - The kept routes of `between` and `simple_paths_between` stand for all the routes between your
@@ -177,6 +218,7 @@ and so is a negative tolerance.
   inseparable edges.
 - The search for a solution or a range's end finishes, and passes the checks above. A refused
   measurement doesn't change which combinations you're given.
+- A corrected survey gives the same combinations, runs and stretches as one recorded afresh.
 - A contradiction or a conflict has no member to spare.
 - A valid route or list of endpoints is accepted, `max_steps` limits the search, and a `Permitted` for
   another graph is noticed.
@@ -197,6 +239,9 @@ on the grid and less on the others. A survey that has no tolerance pays nothing 
 Overlapping routes with tolerances cost more. Take a backbone of 200 nodes joined by a random tree and
 100 more links, and the 1,225 shortest routes among 50 of them, each off by up to 100. Recording them
 takes under a second, and so does any one range.
+
+Each correction records the whole survey again, with the new figures, so it takes about as long as that
+would, and holds both surveys in memory until it's done. In all these cases that's about a second at most.
 [test/large.stet](test/large.stet) measures these.
 
 Five things cost far more:

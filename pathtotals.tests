@@ -33,6 +33,22 @@ test "the README's example with noise gives what it says" {
   expect "{range.high.combination}" == "m0" and range.low.combination.allowance.to_int() == 2
 }
 
+test "the README's example of a correction gives what it says" {
+  line = Graph.new([Edge.two_way("A", "B"), Edge.two_way("B", "C")])
+  whole = line.route(["A", "B", "C"])
+  var measured = Survey.new(line)
+  measured.record(line.route(["A", "B"]), 100, tolerance: 1)
+  measured.record(line.route(["B", "C"]), 20, tolerance: 1)
+  expect measured.record(whole, 30, tolerance: 1) fails Contradiction(found)
+    and "{found}" == "m0 + m1 - m2 should be within 3 of 0, but is 90"
+
+  measured.correct(0, 10)
+  measured.record(whole, 30, tolerance: 1)
+  expect measured.predict_range(whole).map(it => "{it}") == "29 to 31"
+  expect measured.correct(1, 50, tolerance: 2) fails Contradiction(other)
+    and "{other}" == "m0 + m1 - m2 should be within 4 of 0, but is 30"
+}
+
 test "a graph with no edges has nothing to report" {
   empty = Survey.new(Graph.new([]))
   nothing = Permitted.between(empty.graph, :any_two([]))
