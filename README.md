@@ -129,7 +129,7 @@ nodes, and adds an edge's number wherever several edges lead from one node to th
 | `survey.range(edge)`, `survey.predict_range(route)` | The lowest and the highest total, each with a combination that proves it, or none if it's unbounded. |
 | `survey.stretches()` | The finest pieces of all the measured routes that have a range, each with its range. |
 | `survey.suggest(permitted)` | A shortest permitted route that adds information, which is one with no range yet, or none if no permitted route would. |
-| `survey.plan(permitted)` | The fewest routes that reveal all that the permitted ones can. |
+| `survey.plan(permitted)` | The fewest routes to measure so that every permitted route has a range. |
 | `survey.blind_spots(permitted)` | The groups of edges that can never be told apart, and the edges that can never get a value. |
 | `Diagnosis.of(graph, probes)` | Cleared edges, certain culprits, suspects and untested edges, or fails with a `ProbeConflict`. |
 
@@ -149,12 +149,14 @@ its total. The proofs cover every call that ends with an answer or a failure. Th
 panic, say nothing about time, and rely on the claims of Stet's `big` and standard library.
 
 A `Permitted` keeps a few of the routes that you permit, in `permitted.routes`, to stand for the rest.
-Below, those are its *kept routes*.
+Below, those are its *kept routes*. A route *adds information* if it has no range yet: the edges can be
+changed so that its total differs and no measured total does. With tolerances, measuring a route that
+adds none can still narrow a range, but `suggest` and `plan` never offer it.
 
 **Proved**
 - A survey's measurements always have a solution. `record`, `Survey.of` and `correct` accept figures
   exactly when that stays true. So totals that are all within their tolerances of the truth are never
-  refused. For a route that already has a range, this uses the first three checks below.
+  refused. Where the route already has a range, that verdict is checked on every call, as below.
 - `record` adds just the measurement that it's given, and one that it refuses leaves the list of
   measurements as it was.
 - `correct` puts just the figures that you give in the list of measurements, and never changes, drops
@@ -167,20 +169,20 @@ Below, those are its *kept routes*.
 - `range` and `predict_range` give none only if solutions can give that edge or route any total at all.
 - Each of `runs` is a stretch of an exactly measured route, and each of `stretches` is one of a measured
   route, with the same nodes and edges.
-- `suggest` gives a kept route that adds information: the edges can be changed so that its total
-  differs and no measured total does. It gives none only if no kept route would.
+- `suggest` gives a kept route that adds information. It gives none only if no kept route would.
 - Each route from `plan` is a kept route, and adds information even after all the plan's others are
-  measured. Once they all are, no kept route has more to tell.
+  measured. Once they all are, every kept route has a range.
 - If two edges are called inseparable, one can gain and the other lose with no change in the total of
-  any measured or kept route. `never_crossed` and `never_pinned` are exact for those routes.
-- `Permitted.only` keeps only routes that you gave it, and their totals settle all the others that you
-  gave it. So with it, the last three points hold for all that you permitted. With endpoints, that
-  step is only tested.
+  any measured or kept route. `never_crossed` lists exactly the edges that are on none of those routes.
+  `never_pinned` lists exactly the edges that would have no range if all those routes were measured.
+- `Permitted.only` keeps only routes that you gave it, and once those are measured, the others that you
+  gave it add no information. So what's said here of kept routes holds for all that you permitted. For
+  `between` and `simple_paths_between`, that's only tested.
 - A route from `graph.route` or `graph.route_along` has the nodes or edges that you asked for, and
   follows the graph's edges in directions that they allow.
-- A route that you build, a kept route, a run and a stretch are marked to show an edge's number at
-  exactly the steps where several edges lead that way. So its nodes and those numbers fit no other
-  route through the graph. Turning the marks into text is only tested.
+- A route that you build, a kept route, a run and a stretch each know exactly which of their steps need
+  an edge's number, because several edges lead that way. The nodes and those numbers fit no other route
+  through the graph. Printing them is only tested.
 - A cleared edge is sound, and a culprit is faulty, in every choice of faulty edges that explains the
   probes.
 - Every edge on a route that passed is cleared, and every edge that's the only one left on a route
@@ -196,15 +198,14 @@ could cause a panic, but couldn't break these.
 - A range from `range`, `predict_range` or `stretches` holds the total of every solution, so it holds
   the truth if each total is within its tolerance of that. Some solution reaches each end. An end's
   weighted routes add up edge by edge to the divisor times the route. Their totals, less or plus the
-  allowance, add up to the divisor times the end. The search keeps a solution as it goes: that edges'
-  values exist for its totals is proved, and that they're within their tolerances is checked.
+  allowance, add up to the divisor times the end.
 - The measurements in a `Contradiction` can't all be true. Their routes, times their weights, cancel
   edge by edge, and their totals add up to `mismatch`, which exceeds `allowance` in size.
 - The probes in a `ProbeConflict` can't all be true.
 - The routes that `Permitted.between` keeps follow the graph, join your endpoints and never turn
   straight back. Those of `simple_paths_between` follow the graph, join your endpoints, never come
-  straight back along the same edge, and never revisit a node, except to end at the start. The two
-  checks for coming back are also the claims' definitions of it, so those checks are only tested.
+  straight back along the same edge, and never revisit a node, except to end at the start. That the
+  checks recognize every turn straight back is only tested.
 
 A route, an edge number or a `Permitted` that doesn't fit the graph is refused at run time, by a panic.
 So is a negative tolerance, or a number that no measurement has.
