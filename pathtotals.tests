@@ -56,3 +56,23 @@ test "a graph with no edges has nothing to report" {
   expect empty.blind_spots(nothing)
     == BlindSpots { inseparable: [], never_crossed: [], never_pinned: [] }
 }
+
+// README.md's steps for two wrong totals that bear each other out, to the letter.
+fn correct_both(edit measured: Survey, first: (Size, Int), second: (Size, Int)) {
+  measured.correct(first.0, measured.measurements[first.0].total, tolerance: 1_000)
+  measured.correct(second.0, second.1)
+  measured.correct(first.0, first.1)
+}
+
+test "the README's steps for two wrong totals end with the tolerances that they began with" {
+  link = Graph.new([Edge.two_way("A", "B")])
+  var measured = Survey.new(link)
+  measured.record(link.route(["A", "B"]), 100, tolerance: 1)
+  measured.record(link.route(["A", "B"]), 100, tolerance: 5)
+  expect measured.correct(0, 10) fails Contradiction(found)
+    and "{found}" == "m0 - m1 should be within 6 of 0, but is -90"
+
+  correct_both(edit measured, (0, 10), (1, 10))
+  expect measured.range(0).map(it => "{it}") == "9 to 11"
+  expect measured.measurements.map(it => (it.total, it.tolerance)) == [(10, 1), (10, 5)]
+}
