@@ -1,3 +1,5 @@
+import random
+
 test "the README's example gives what it says" {
   star = Graph.new([Edge.two_way("A", "X"), Edge.two_way("B", "X"), Edge.two_way("C", "X")])
   var measured = Survey.new(star)
@@ -75,4 +77,20 @@ test "the README's steps for two wrong totals end with the tolerances that they 
   correct_both(edit measured, (0, 10), (1, 10))
   expect measured.range(0).map(it => "{it}") == "9 to 11"
   expect measured.measurements.map(it => (it.total, it.tolerance)) == [(10, 1), (10, 5)]
+}
+
+test "after those steps, a survey is the one that the right totals would have given" (seed: Int) {
+  var rng = random.new(seed)
+  link = Graph.new([Edge.two_way("A", "B")])
+  right = List.filled_by(2, _ => Measurement {
+    route: link.route(["A", "B"]),
+    total: 10,
+    tolerance: rng.below(10),
+  })
+
+  (slip, first) = (rng.below(1_001) - 500, rng.below(2))
+  var measured = Survey.of(link, right.map(it => Measurement { ..it, total: it.total + slip }))
+  correct_both(edit measured, (first, 10), (1 - first, 10))
+  expect measured.measurements == right
+  expect measured.range(0) == Survey.of(link, right).range(0)
 }
