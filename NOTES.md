@@ -1,11 +1,7 @@
 # Notes
 
 ## Open questions about the spec
-- What if a correction contradicts the other measurements? The ticket lets me correct "any accepted
-  measurement", but accepting that one would break rule 3, and dropping the others would break rule 11.
-  So it's refused with a `Contradiction`, and changes nothing. Two wrong totals that bear each other out
-  then take three corrections: widen one's tolerance, correct the other, and correct the first. Is
-  that enough, or should one call correct several at once?
+None.
 
 ## Rules that must always hold
 A solution is any values for the edges, negative or not, that put every measured route within its
@@ -64,6 +60,8 @@ tolerance of its total, ends included.
   edge stays a suspect even if a culprit already explains its route's failure.
 - It's the caller's mistake, and a panic, to pass a route, an edge number or a `Permitted` that doesn't
   fit the survey's graph, a number that no measurement has, or a negative tolerance.
+- A correction that contradicts the other measurements is refused, and one call corrects one
+  measurement. One that gives no tolerance keeps the one in force, even if an earlier correction set it.
 - A correction takes no longer than about the time to record the whole survey afresh.
 - The size that matters is 10,000 edges, with a few hundred endpoints and short routes. The slow cases
   in README.md are accepted as limits. There, recording a plan three times over with noise and finding

@@ -103,8 +103,14 @@ fn main() {
 
 A correction that contradicts the other measurements is refused, and changes nothing. In its
 `Contradiction`, the number that you gave stands for the figures that you offered. If the fault is in
-another measurement of that set, correct that one first. If two wrong totals bear each other out, give
-one a wide tolerance, correct the other, and then correct the first.
+another measurement of that set, correct that one first. If two wrong totals bear each other out, it
+takes three steps. Here 100±1 and 100±5 should both be 10.
+
+1. Note the first one's tolerance, and give it one that's wide enough to cover the right total:
+   `survey.correct(0, 100, tolerance: 1_000)`.
+2. Correct the second, which keeps its tolerance: `survey.correct(1, 10)`.
+3. Correct the first, **and give it the tolerance that you noted**, or it keeps the wide one:
+   `survey.correct(0, 10, tolerance: 1)`.
 
 ## The calls
 

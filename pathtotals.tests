@@ -61,9 +61,10 @@ test "a graph with no edges has nothing to report" {
 
 // README.md's steps for two wrong totals that bear each other out, to the letter.
 fn correct_both(edit measured: Survey, first: (Size, Int), second: (Size, Int)) {
-  measured.correct(first.0, measured.measurements[first.0].total, tolerance: 1_000)
+  before = copy measured.measurements[first.0]
+  measured.correct(first.0, before.total, tolerance: 1_000)
   measured.correct(second.0, second.1)
-  measured.correct(first.0, first.1)
+  measured.correct(first.0, first.1, tolerance: before.tolerance)
 }
 
 test "the README's steps for two wrong totals end with the tolerances that they began with" {
