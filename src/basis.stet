@@ -8,9 +8,9 @@ import ./fraction { divide_exactly, gcd }
 import ./values { Values, crossings, mix, unit }
 import ./vector { Vector, dot_mix, dot_single, dot_unit }
 
-// `edges` is the sum of the routes that were added, each multiplied by its entry in `sources`. No
-// other row has the edge `pivot`, and this row's entry for it is positive.
-type Row { pivot: Size, edges: Vector, sources: Vector }
+// `edges` is a combination of the routes that were added. No other row has the edge `pivot`, and
+// this row's entry for it is positive.
+type Row { pivot: Size, edges: Vector }
 
 // The routes so far, in reduced row echelon form. An edge that isn't a pivot is called free.
 pub type Basis {
@@ -46,9 +46,6 @@ spec fn lists_holders(holders: [Set<Size>], rows: [Row]) -> Bool {
   }
 }
 
-// Says that `divisor` times some route is the sum of the added routes, each times its weight.
-pub data Expansion { weights: Vector, divisor: Integer }
-
 // The multiples of rows that match a route, times `scale`, on every pivot.
 type Match { scale: Integer, multiples: List<(Size, Integer)> }
 
@@ -72,14 +69,6 @@ pub fn Basis.new(edge_count: Size) -> Basis {
     pivot_row: List.filled(edge_count, none),
     holders: List.filled(edge_count, Set<Size>()),
   }
-}
-
-// Returns a copy that's quicker to add to, but can't be used to expand a route.
-pub fn Basis.without_sources(self) -> Basis {
-  claim every shift: Values { result.allows(shift) == @allows(shift) }
-
-  rows = @rows.map(row => Row { pivot: row.pivot, edges: row.edges, sources: Vector.zero() })
-  Basis { rows, pivot_row: @pivot_row, holders: @holders }
 }
 
 // Whether this route is a combination of those that were added.
@@ -114,23 +103,8 @@ fn Basis.is_pinned(self, edge: Size) -> Bool {
   @pivot_row[edge] is some(row) and @rows[row].edges.entries.size == 1
 }
 
-// Writes a route as a combination of those that were added, if it is one. It uses only routes for
-// which `add` returned true. They're independent, so no fewer of them would do.
-pub fn Basis.expand(self, route: [Size]) -> Expansion? {
-  claim (result is none) == @leaves_open(route)
-
-  matched = @match_pivots(route)
-  if not @remainder(route, matched).is_zero() { return none }
-
-  var weights = @sources(matched)
-  common = weights.gcd_with(matched.scale)
-  weights.divide(common)
-  Expansion { weights, divisor: divide_exactly(matched.scale, common) }
-}
-
-// Adds a route, and returns true, unless it's a combination of the earlier ones. `source` is the
-// number that `expand` will call it by. Leaving that out saves work, if nothing will be expanded.
-pub fn Basis.add(edit self, route: [Size], source: Size? = none) -> ignorable Bool {
+// Adds a route, and returns true, unless it's a combination of the earlier ones.
+pub fn Basis.add(edit self, route: [Size]) -> ignorable Bool {
   claim result == (old self).leaves_open(route)
   claim every shift: Values {
     @allows(shift) == ((old self).allows(shift) and shift.along(route) == 0)
@@ -142,11 +116,7 @@ pub fn Basis.add(edit self, route: [Size], source: Size? = none) -> ignorable Bo
   // The pivot has to be removed from the other rows, so choose the edge that the fewest have.
   pivot = edges.entries.keys().min_by(edge => @holders[edge].size) else return false
 
-  var sources = @sources(matched)
-  sources.multiply(Integer.from_int(-1))
-  if source is some(number) { sources.add(number, matched.scale) }
-
-  var row = Row { pivot, edges, sources }
+  var row = Row { pivot, edges }
   row.normalize()
   clear_pivot(edit @rows, edit @holders, row)
   update_holders(edit @holders, @rows.size, row.edges, row.edges)
@@ -261,12 +231,6 @@ fn Basis.remainder(self, route: [Size], matched: Match) -> Vector {
   rest
 }
 
-fn Basis.sources(self, matched: Match) -> Vector {
-  var sources = Vector.zero()
-  for (row, factor) in matched.multiples { sources.add_multiple(@rows[row].sources, factor) }
-  sources
-}
-
 // Removes the pivot of `new_row` from all the rows.
 fn clear_pivot(edit rows: List<Row>, edit holders: List<Set<Size>>, new_row: Row) {
   proved require lists_holders(holders, rows)
@@ -344,18 +308,12 @@ fn Row.eliminate(edit self, new_row: Row) {
 
   common = gcd(@edges.entries[new_row.pivot], new_row.pivot_entry())
   factor = divide_exactly(@edges.entries[new_row.pivot], common).neg()
-  @multiply(divide_exactly(new_row.pivot_entry(), common))
+  @edges.multiply(divide_exactly(new_row.pivot_entry(), common))
   @edges.add_multiple(new_row.edges, factor)
-  @sources.add_multiple(new_row.sources, factor)
   @normalize()
 }
 
 fn Row.pivot_entry(self) -> read Integer { @edges.entries[@pivot] }
-
-fn Row.multiply(edit self, factor: Integer) {
-  @edges.multiply(factor)
-  @sources.multiply(factor)
-}
 
 // Makes the pivot's entry positive, and the numbers as small as they can be. Without this, their
 // length would grow with every row that's added.
@@ -364,10 +322,9 @@ fn Row.normalize(edit self) {
   claim every edge: Size { (@edges.at(edge) == 0) == ((old @edges).at(edge) == 0) }
   claim every shift: Values { (@edges.dot(shift) == 0) == ((old @edges).dot(shift) == 0) }
 
-  common = @sources.gcd_with(@edges.gcd_with(@pivot_entry()))
+  common = @edges.gcd_with(@pivot_entry())
   divisor = if @pivot_entry().negative { common.neg() } else { common }
   @edges.divide(divisor)
-  @sources.divide(divisor)
 }
 
 pub fn lcm(a: Integer, b: Integer) -> Integer {

@@ -1,6 +1,6 @@
 // The evidence that comes with an answer, and the checks of it. Row reduction is proved to know
-// which routes are settled, but it only proposes their weights. These checks are proved to accept
-// only true answers.
+// which routes are settled, but a solver only proposes their weights. These checks are proved to
+// accept only true answers.
 
 part proofs/evidence
 
@@ -8,7 +8,6 @@ import big { Integer }
 import ./fraction { Fraction, is_ratio }
 import ./graph { Route }
 import ./values { Values, along_mix, crossings, mix, shifted }
-import ./vector { Vector }
 
 // How far a total may be from the truth, either way.
 pub type Tolerance = Int where it >= 0
@@ -98,13 +97,6 @@ pub Contradiction is Shown {
     expected = if @allowance.is_zero() { "0" } else { "within {@allowance} of 0" }
     "{formula(@terms)} should be {expected}, but is {@mismatch}"
   }
-}
-
-// Lists weights, by the numbers of their measurements, in order.
-pub fn terms_of(weights: Vector) -> List<Term> {
-  var terms = weights.entries.map((measurement, weight) => Term { measurement, weight })
-  terms.sort_by_int(term => term.measurement)
-  terms
 }
 
 fn quotient(terms: [Term], divisor: Integer) -> Text {

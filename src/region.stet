@@ -1,16 +1,17 @@
 // All the solutions of some measurements, of which any may have a tolerance.
 
-import ./basis { Basis, Expansion }
+import ./basis { Basis }
 import ./evidence {
   Bound, Combination, Measurement, Range, Side, changes_no_total, has_solution, is_new_information,
   is_reached, proves_end, solves, stays_within,
 }
 import ./simplex
+import ./solver { Expansion, Solver }
 import ./tableau { Draft, Tableau }
 import ./values { Values }
 
 // The measurements themselves are the survey's, which passes them in.
-pub type Region { pub readonly basis: Basis, tableau: Tableau }
+pub type Region { pub readonly basis: Basis, solver: Solver, tableau: Tableau }
 
 pub spec fn Region.stands_for(self, measurements: [Measurement]) -> Bool {
   @tableau.stands_for(measurements) and has_solution(measurements) and every shift: Values {
@@ -22,7 +23,12 @@ pub spec fn Region.stands_for(self, measurements: [Measurement]) -> Bool {
 pub fn Region.of(measurements: [Measurement], edge_count: Size) -> Region {
   claim result.stands_for(measurements)
 
-  var region = Region { basis: Basis.new(edge_count), tableau: Tableau.new() }
+  var region = Region {
+    basis: Basis.new(edge_count),
+    solver: Solver.new(edge_count),
+    tableau: Tableau.new(),
+  }
+
   for number in 0..measurements.size {
     if region.admit_last(measurements[..number + 1]) is not none {
       panic("the measurements have a solution")
@@ -43,8 +49,9 @@ pub fn Region.admit_last(edit self, measurements: [Measurement]) -> Combination?
   earlier = measurements[..measurements.size - 1]
   next = measurements[earlier.size]
   edges = next.route.edges
-  expansion = @basis.expand(edges) else {
-    @basis.add(edges, earlier.size)
+  expansion = @solver.expand(edges) else {
+    if not @basis.add(edges) { panic("a settled route has an expansion") }
+    @solver.add(edges, earlier.size)
     @tableau.add_independent(measurements)
     return none
   }
@@ -83,7 +90,11 @@ pub fn Region.range(self, edges: [Size], measurements: [Measurement]) -> Range? 
   claim if result is some(found) { found.is_tight(edges, measurements) }
   claim if result is some(found) { found.adds_up(edges, measurements) }
 
-  start = try @basis.expand(edges)
+  start = @solver.expand(edges) else {
+    if @basis.spans(edges) { panic("a settled route has an expansion") }
+    return none
+  }
+
   Range {
     low: @furthest(edges, :low, start, measurements),
     high: @furthest(edges, :high, start, measurements),
@@ -115,7 +126,12 @@ fn Region.furthest(
   found
 }
 
-fn checked(edges: [Size], side: Side, expansion: Expansion, measurements: [Measurement]) -> Bound {
-  evidence.bound(edges, side, evidence.terms_of(expansion.weights), expansion.divisor, measurements)
+fn checked(
+  edges: [Size],
+  side: Side,
+  take expansion: Expansion,
+  measurements: [Measurement],
+) -> Bound {
+  evidence.bound(edges, side, expansion.terms, expansion.divisor, measurements)
     else panic("an expansion adds up to its route")
 }

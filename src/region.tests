@@ -301,7 +301,7 @@ test "Bland's rule gets as far as the steepest moves do" (seed: Int) {
   measurements = survey_of(graph, random_measurements(graph, 20, edit rng)).measurements
   region = Region.of(measurements, graph.edges.size)
   edges = random_route(graph, edit rng).edges
-  expansion = region.basis.expand(edges) else return
+  expansion = region.solver.expand(edges) else return
   range = region.range(edges, measurements) else panic("the route has a range")
   for (end, side) in [(range.low, Side.low), (range.high, Side.high)] {
     var draft = Draft.of(region.tableau, measurements)

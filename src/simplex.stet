@@ -2,9 +2,10 @@
 // among a draft's moves, so whatever it does, the draft stays a solution.
 
 import big { Integer }
-import ./basis { Expansion, lcm }
-import ./evidence { Side }
+import ./basis { lcm }
+import ./evidence { Side, Term }
 import ./fraction { Fraction, divide_exactly }
+import ./solver { Expansion }
 import ./tableau { Draft }
 import ./vector { Vector }
 
@@ -28,11 +29,12 @@ pub fn push(
 ) -> Size? {
   claim draft.is_for_the_same_as(old draft)
 
-  var useful = Map<Size, Slope>(), changed = draft.movers_of(route.weights.entries.keys()).keys()
-  var sum = draft.total_of(evidence.terms_of(route.weights), Integer.from_int(1)), stalls = 0
+  weights = weights_of(route)
+  var useful = Map<Size, Slope>(), changed = draft.movers_of(weights.entries.keys()).keys()
+  var sum = draft.total_of(route.terms, Integer.from_int(1)), stalls = 0
   loop {
     for slot in changed {
-      if useful_slope(draft, slot, route, side) is some(slope) {
+      if useful_slope(draft, slot, weights, side) is some(slope) {
         useful[slot] = slope
       } else {
         useful.swap_remove(slot)
@@ -67,9 +69,10 @@ pub fn push(
 // Writes the same route as a combination of the held measurements. After a push that has gone as
 // far as it can, each of those is at the limit that blocks it, so this proves that it can't go on.
 pub fn held_expansion(draft: Draft, route: Expansion) -> Expansion {
+  weights = weights_of(route)
   var shares = List<(Size, Fraction)>(), scale = Integer.from_int(1)
-  for slot in draft.movers_of(route.weights.entries.keys()) {
-    rate = route.weights.times(draft.move(slot))
+  for slot in draft.movers_of(weights.entries.keys()) {
+    rate = weights.times(draft.move(slot))
     if rate.is_zero() { continue }
     held = draft.held(slot)
     share = Fraction.new(rate, draft.move(slot).entries[held].mul(route.divisor))
@@ -77,19 +80,25 @@ pub fn held_expansion(draft: Draft, route: Expansion) -> Expansion {
     shares.push((held, share))
   }
 
-  var weights = Vector.zero()
-  for (held, share) in shares {
-    weights.add(held, share.numerator.mul(divide_exactly(scale, share.denominator)))
-  }
+  var terms = shares.map(((measurement, share)) => {
+    Term { measurement, weight: share.numerator.mul(divide_exactly(scale, share.denominator)) }
+  })
 
-  Expansion { weights, divisor: scale }
+  terms.sort_by_int(term => term.measurement)
+  Expansion { terms, divisor: scale }
+}
+
+fn weights_of(route: Expansion) -> Vector {
+  var weights = Vector.zero()
+  for term in route.terms { weights.add(term.measurement, term.weight) }
+  weights
 }
 
 // Returns none unless the move changes the route's total, and its held total has room to go that
 // way.
-fn useful_slope(draft: Draft, slot: Size, route: Expansion, side: Side) -> Slope? {
+fn useful_slope(draft: Draft, slot: Size, weights: Vector, side: Side) -> Slope? {
   move = draft.move(slot)
-  rate = route.weights.times(move)
+  rate = weights.times(move)
   if rate.is_zero() { return none }
   if steps_to_limit(draft, slot, draft.held(slot), side.sign * rate.sign()).numerator.is_zero() {
     return none

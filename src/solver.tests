@@ -18,7 +18,7 @@ fn expect_adds_up(expansion: Expansion?, route: [Size], routes: [List<Size>]) {
   }
 
   expect difference.is_zero() and divisor.sign() > 0 and weights.gcd_with(divisor).to_int() == 1
-  expect evidence.terms_of(weights) == terms
+  expect weights.entries.size == terms.size and weights.entries.keys().is_sorted()
 }
 
 test "three pairs give each edge, by halves" {

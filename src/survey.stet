@@ -13,6 +13,7 @@ import ./fraction { Fraction }
 import ./graph { Graph, Route }
 import ./permitted { Permitted }
 import ./region { Region }
+import ./solver { Solver }
 import ./values { Values, unit }
 
 // A measurement's number is its position in `measurements`.
@@ -20,6 +21,7 @@ pub type Survey {
   pub readonly graph: Graph,
   pub readonly measurements: List<Measurement>,
   basis: Basis,     // The routes that were measured with tolerance 0.
+  solver: Solver,   // Those of them that the earlier ones didn't settle.
   region: Region?,  // This is only kept, and paid for, once a measurement has a tolerance.
 }
   // The measurements never contradict each other.
@@ -45,9 +47,9 @@ pub data Stretch { route: Route, range: Range }
 pub fn Survey.new(take graph: Graph) -> Survey {
   claim result.measurements.is_empty()
 
-  basis = Basis.new(graph.edges.size)
+  (basis, solver) = (Basis.new(graph.edges.size), Solver.new(graph.edges.size))
   prove solves(Values { numerators: [] }, [])
-  Survey { graph, measurements: [], basis, region: none }
+  Survey { graph, measurements: [], basis, solver, region: none }
 }
 
 // Records all these measurements, or fails with the first contradiction among them.
@@ -105,7 +107,10 @@ pub fn Survey.record(edit self, route: Route, total: Int, tolerance: Tolerance =
     }
   }
 
-  if tolerance == 0 and expected is none { @basis.add(route.edges, @measurements.size - 1) }
+  if tolerance == 0 and expected is none {
+    @basis.add(route.edges)
+    @solver.add(route.edges, @measurements.size - 1)
+  }
 }
 
 // Removes the last measurement, which is at odds with this combination for its route.
@@ -332,7 +337,7 @@ pub fn Survey.plan(self, permitted: Permitted) -> List<Route> {
     }
   }
 
-  var basis = @full_basis().without_sources(), routes = List<Route>()
+  var basis = copy @full_basis(), routes = List<Route>()
   for route in permitted.routes {
     invariant every shift: Values {
       basis.allows(shift)
@@ -379,7 +384,7 @@ pub fn Survey.blind_spots(self, permitted: Permitted) -> BlindSpots {
       })
   }
 
-  var basis = @full_basis().without_sources(), routes = List<read Route>()
+  var basis = copy @full_basis(), routes = List<read Route>()
   for done, measurement in @measurements {
     invariant routes.size == done and every i in 0..done { routes[i] == @measurements[i].route }
 
@@ -456,8 +461,12 @@ fn Survey.infer(self, edges: [Size]) -> Inference? {
   claim if result is some(found) { found.is_forced(edges, @measurements) }
   claim if result is some(found) { found.adds_up(edges, @measurements) }
 
-  expansion = try @basis.expand(edges)
-  evidence.infer(edges, evidence.terms_of(expansion.weights), expansion.divisor, @measurements)
+  expansion = @solver.expand(edges) else {
+    if @basis.spans(edges) { panic("a settled route has an expansion") }
+    return none
+  }
+
+  evidence.infer(edges, expansion.terms, expansion.divisor, @measurements)
     else panic("an expansion adds up to its route")
 }
 
