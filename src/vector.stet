@@ -39,13 +39,20 @@ pub fn Vector.zero() -> Vector {
 // Returns how many times each position is listed.
 pub fn Vector.counting(positions: [Size]) -> Vector {
   claim every position: Size { result.at(position) == crossings(positions, position) }
+  claim every values: Values { result.dot(values) == values.along(positions) }
 
-  var counts = Vector {}
+  var counts = Vector.zero()
   for position in positions { counts.add(position, Integer.from_int(1)) }
   counts
 }
 
 pub fn Vector.is_zero(self) -> Bool { @entries.is_empty() }
+
+pub fn Vector.shrink_to_fit(edit self) {
+  claim identical(self, old self)
+
+  @entries.shrink_to_fit()
+}
 
 pub fn Vector.add(edit self, position: Size, amount: Integer) {
   claim every other: Size {
