@@ -1,85 +1,134 @@
 // Exact row reduction of routes, one at a time. A route is a vector that counts how often it
-// crosses each edge. Totals play no part here: which routes follow from which depends only on them.
+// crosses each edge. Which routes follow from which doesn't depend on their totals, so a caller
+// that only wants to know that can leave them all 0.
 
 part proofs/basis
 
 import big { Integer }
-import ./fraction { divide_exactly, gcd }
+import bitset { BitSet }
+import ./fraction { divide_exactly, gcd, is_one }
+import ./order { Order, Schedule }
+import ./row { Row }
 import ./values { Values, crossings, mix, unit }
 import ./vector { Vector, dot_mix, dot_single, dot_unit }
 
-// `edges` is a combination of the routes that were added. No other row has the edge `pivot`, and
-// this row's entry for it is positive.
-type Row { pivot: Size, edges: Vector }
+// A route that was added, and was no combination of the earlier ones.
+data Source { route: List<Size>, total: Int }
 
-// The routes so far, in reduced row echelon form. An edge that isn't a pivot is called free.
+// The routes so far, in row echelon form. A row's pivot is its edge with the highest place, and an
+// edge that isn't a pivot is called free.
+//
+// A row is stale if it has another row's pivot. Clearing every pivot from every row would make
+// questions quickest, but in an unlucky order it fills the rows with millions of entries. So that's
+// only done where it's cheap, or where questions have already wasted as much time as it takes.
 pub type Basis {
-  rows: List<Row>,
-  pivot_row: List<Size?>,    // For each edge, the row whose pivot it is.
-  holders: List<Set<Size>>,  // For each edge, the rows that have it.
+  order: Order,
+  rows: List<Row?>,  // For each place, the row whose pivot is there.
+  sources: List<Source> = [],
+  budget: Int = 0,    // The work that new rows may take before it pays to start again.
+  wasted: Int = 0,    // The work that stale rows have caused, less what's been spent on them.
+  tidy_at: Size = 0,  // The number of sources at which to tidy all the rows.
 }
-  claim is_reduced(@rows)
-  claim lists_pivots(@pivot_row, @rows)
-  claim lists_holders(@holders, @rows)
+  claim is_echelon(@rows, @order)
+  claim every values: Values {
+    every scale: Int {
+      all_hold(@rows, values, scale) == all_fit(@sources, values, scale)
+    }
+  }
 
-// Each row has its own pivot, and no other row's.
-spec fn is_reduced(rows: [Row]) -> Bool {
-  every i, row in rows {
-    every j, other in rows { (row.edges.at(other.pivot) != 0) == (i == j) }
+spec fn is_echelon(rows: [Row?], order: Order) -> Bool {
+  rows.size == order.edges.size and every place, listed in rows {
+    if listed is some(row) { leads_at(row.edges, place, order) }
   }
 }
 
-spec fn lists_pivots(pivot_row: [Size?], rows: [Row]) -> Bool {
-  (every number, row in rows {
-    row.pivot < pivot_row.size and pivot_row[row.pivot] == number
-  })
-    and every edge, listed in pivot_row {
-      if listed is some(number) { number < rows.size and rows[number].pivot == edge }
-    }
-}
-
-spec fn lists_holders(holders: [Set<Size>], rows: [Row]) -> Bool {
-  every number, row in rows {
-    every edge, listed in holders {
-      if row.edges.at(edge) != 0 { listed.has(number) }
+// The vector has the edge at this place, and all its others have lower ones.
+spec fn leads_at(edges: Vector, place: Int, order: Order) -> Bool {
+  0 <= place < order.edges.size and edges.at(order.edges[place]) != 0 and every edge: Size {
+    if edges.at(edge) != 0 {
+      edge < order.places.size and order.places[edge] is some(own) and own <= place
     }
   }
 }
 
-// The multiples of rows that match a route, times `scale`, on every pivot.
-type Match { scale: Integer, multiples: List<(Size, Integer)> }
+spec fn all_hold(rows: [Row?], values: Values, scale: Int) -> Bool {
+  every listed in rows {
+    if listed is some(row) { row.holds(values, scale) }
+  }
+}
 
-// Whether this shift adds up to 0 along every route that was added. The claims of `new` and `add`
-// show that it means this, so callers needn't think about rows.
-pub spec fn Basis.allows(self, shift: Values) -> Bool {
+spec fn all_fit(sources: [Source], values: Values, scale: Int) -> Bool {
+  every source in sources { values.along(source.route) == source.total * scale }
+}
+
+// Whether the numerators along each route for which `add` returned true make `scale` times its
+// total. The claims of `new` and `add` show that it means this, so callers needn't think about
+// rows.
+pub spec fn Basis.fits(self, values: Values, scale: Int) -> Bool {
   opaque
-  every row in @rows { row.edges.dot(shift) == 0 }
+  all_hold(@rows, values, scale)
 }
+
+// Whether this shift adds up to 0 along every route that was added.
+pub spec fn Basis.allows(self, shift: Values) -> Bool { @fits(shift, 0) }
 
 // Whether this route's total can change while those of the added routes stay the same.
 pub spec fn Basis.leaves_open(self, route: [Size]) -> Bool {
   any shift: Values { @allows(shift) and shift.along(route) != 0 }
 }
 
-pub fn Basis.new(edge_count: Size) -> Basis {
-  claim every shift: Values { result.allows(shift) }
-
-  Basis {
-    rows: [],
-    pivot_row: List.filled(edge_count, none),
-    holders: List.filled(edge_count, Set<Size>()),
+pub spec fn Basis.says_the_same_as(self, other: Basis) -> Bool {
+  every values: Values {
+    every scale: Int { @fits(values, scale) == other.fits(values, scale) }
   }
+}
+
+// What's left of a row once others have been subtracted from it, and the places of the stale ones
+// among those, from the highest down.
+pub type Reduction { row: Row, work: Int = 0, stale: List<Size> = [] }
+
+// Whether the route is no combination of those that were added.
+pub fn Reduction.is_open(self) -> Bool { not @row.edges.is_zero() }
+
+// Whether the route is such a combination, and its total is the one that follows from theirs.
+pub fn Reduction.agrees(self) -> Bool { @row.edges.is_zero() and @row.total.is_zero() }
+
+pub spec fn Basis.reduces(self, route: [Size], total: Int, found: Reduction) -> Bool {
+  found.is_open() == @leaves_open(route) and every values: Values {
+    every scale: Int {
+      if @fits(values, scale) {
+        found.row.holds(values, scale) == (values.along(route) == total * scale)
+      }
+    }
+  }
+}
+
+pub fn Basis.new(edge_count: Size) -> Basis {
+  claim every values: Values {
+    every scale: Int { result.fits(values, scale) }
+  }
+
+  Basis { order: Order.new(edge_count), rows: [], budget: edge_count }
+}
+
+// Returns a copy that's quicker to ask many questions of.
+pub fn Basis.tidied(self) -> Basis {
+  claim result.says_the_same_as(self)
+
+  var result = copy self
+  result.tidy()
+  result
 }
 
 // Whether this route is a combination of those that were added.
 pub fn Basis.spans(self, route: [Size]) -> Bool {
   claim result == not @leaves_open(route)
 
-  @remainder(route, @match_pivots(route)).is_zero()
+  not @reduce(route, 0).is_open()
 }
 
-// Leaves out the edges that are pinned down by themselves. What's left adds the same information as
-// the whole route, and is often far quicker to reduce.
+// Leaves out edges that are pinned down by themselves. What's left adds the same information as the
+// whole route, and is often far quicker to reduce.
 pub fn Basis.without_pinned(self, route: [Size]) -> List<Size> {
   claim every shift: Values {
     if @allows(shift) { shift.along(result) == shift.along(route) }
@@ -93,14 +142,108 @@ pub fn Basis.without_pinned(self, route: [Size]) -> List<Size> {
   rest
 }
 
+// This misses an edge whose row is stale.
 fn Basis.is_pinned(self, edge: Size) -> Bool {
   claim every shift: Values {
     if result and @allows(shift) { shift.at(edge) == 0 }
   } by {
-    if result and @pivot_row[edge] is some(row) { dot_single(@rows[row].edges, edge, shift) }
+    if result and @order.places[edge] is some(place) and @rows[place] is some(row) {
+      dot_single(row.edges, edge, shift)
+    }
   }
 
-  @pivot_row[edge] is some(row) and @rows[row].edges.entries.size == 1
+  @order.places[edge] is some(place) and @rows[place] is some(row) and row.length() == 1
+}
+
+// Subtracts rows from a route, until it has no edges left, or the highest of them is free.
+pub fn Basis.reduce(self, route: [Size], total: Int) -> Reduction {
+  claim @reduces(route, total, result)
+  claim every values: Values {
+    every scale: Int {
+      if result.agrees() and @fits(values, scale) { values.along(route) == total * scale }
+    }
+  }
+
+  var found = Reduction { row: Row.of(route, total) }
+  if route.first_where(edge => @order.places[edge] is none) is some(unseen) {
+    proof unseen_edge_is_open(self, route, unseen)
+    return found
+  }
+
+  @eliminate(edit found, @rows.size, :to_a_free_edge)
+  if @lead_of(found.row) is some(lead) {
+    if @rows[lead] is not none { panic("elimination stops at a free edge") }
+    proof free_lead_is_open(self, found.row.edges, lead)
+  }
+
+  found
+}
+
+// How far to go: to the first free edge, or past those until this much work has been done.
+type Extent = to_a_free_edge | within(Int)
+
+// Clears the pivots that have places below `end`, from the highest down.
+fn Basis.eliminate(self, edit found: Reduction, end: Size, extent: Extent) {
+  proved require end <= @rows.size
+  claim every values: Values {
+    every scale: Int {
+      if all_hold(@rows[..end], values, scale) {
+        found.row.holds(values, scale) == (old found).row.holds(values, scale)
+      }
+    }
+  }
+
+  var places = BitSet.new(), added_bits = 0
+  for edge, _ in found.row.edges.entries { places.add(@order.place(edge)) }
+  while places.last() is some(place) {
+    invariant every values: Values {
+      every scale: Int {
+        if all_hold(@rows[..end], values, scale) {
+          found.row.holds(values, scale) == (old found).row.holds(values, scale)
+        }
+      }
+    }
+
+    places.remove(place)
+    pivot = @order.edges[place]
+    if place >= end or not found.row.edges.entries.has(pivot) { continue }
+    match extent {
+      :to_a_free_edge => if @rows[place] is none { return }
+      :within(max_work) => if found.work > max_work { return }
+    }
+
+    other = @rows[place] else continue
+    words = found.row.edges.entries[pivot].magnitude.limbs.size
+    found.work += words * other.length()
+    if found.row.eliminate(other, pivot) is some(factor) {
+      found.work += words * found.row.length()
+      added_bits += factor.magnitude.bit_length()
+    }
+
+    // Looking for a common factor takes a pass over the row, so it waits for a couple of words.
+    if added_bits > 128 {
+      found.row.normalize(pivot)
+      added_bits = 0
+    }
+
+    if other.length() == 1 { continue }
+    if @is_stale(other) { found.stale.push(place) }
+    for edge, _ in other.edges.entries {
+      if edge != pivot { places.add(@order.place(edge)) }
+    }
+  }
+}
+
+// The highest place among a row's edges.
+fn Basis.lead_of(self, row: Row) -> Size? {
+  claim (result is none) == row.edges.is_zero()
+  claim if result is some(lead) { leads_at(row.edges, lead, @order) }
+
+  row.edges.entries.map((edge, _) => @order.place(edge)).max()
+}
+
+fn Basis.is_stale(self, row: Row) -> Bool {
+  row.edges.entries.count((edge, _) => @rows[@order.place(edge)] is not none) > 1
 }
 
 // Adds a route, and returns true, unless it's a combination of the earlier ones.
@@ -110,36 +253,142 @@ pub fn Basis.add(edit self, route: [Size]) -> ignorable Bool {
     @allows(shift) == ((old self).allows(shift) and shift.along(route) == 0)
   }
 
-  matched = @match_pivots(route)
-  edges = @remainder(route, matched)
+  @add_reduced(route, 0, @reduce(route, 0))
+}
 
-  // The pivot has to be removed from the other rows, so choose the edge that the fewest have.
-  pivot = edges.entries.keys().min_by(edge => @holders[edge].size) else return false
+// The same, for a route with a total, that `reduce` has just been asked about.
+pub fn Basis.add_reduced(
+  edit self,
+  route: [Size],
+  total: Int,
+  take found: Reduction,
+) -> ignorable Bool {
+  proved require @reduces(route, total, found)
+  claim result == (old self).leaves_open(route)
+  claim every values: Values {
+    every scale: Int {
+      @fits(values, scale)
+        == ((old self).fits(values, scale) and (not result or values.along(route) == total * scale))
+    }
+  }
 
-  var row = Row { pivot, edges }
-  row.normalize()
-  clear_pivot(edit @rows, edit @holders, row)
-  update_holders(edit @holders, @rows.size, row.edges, row.edges)
-  @pivot_row[pivot] = @rows.size
-  @rows.push(row)
+  if not found.is_open() {
+    @refresh(found.stale, found.work)
+    return false
+  }
+
+  @budget += 4 * route.size - found.work
+  @push(Source { route: copy route, total }, found)
+  if @budget < 0 { @start_again() }
+  if @sources.size >= @tidy_at { @tidy() }
   true
+}
+
+fn Basis.push(edit self, take source: Source, take found: Reduction) {
+  proved require @reduces(source.route, source.total, found)
+  claim @sources == old @sources + [old source]
+
+  @order.see(source.route)
+  @rows.grow_to(@order.edges.size, none)
+  lead = @lead_of(found.row) else panic("the route is new")
+  if @rows[lead] is not none { panic("a new row's pivot is free") }
+  var row = found.row
+  row.normalize(@order.edges[lead])
+  @rows[lead] = row
+  @sources.push(source)
+  @shorten(lead)
+}
+
+// Makes all the rows afresh, in an order that suits them.
+fn Basis.start_again(edit self) {
+  claim @says_the_same_as(old self)
+
+  Schedule { order: suited, sequence, work } =
+    order.schedule(@sources.map(source => source.route[..]), @order.places.size)
+  rows = List<Row?>.filled(suited.edges.size, none)
+  var fresh = Basis { order: suited, rows, budget: 4 * work }
+  for done, at in sequence {
+    invariant fresh.sources == sequence[..done].map(it => @sources[it])
+
+    found = fresh.reduce(@sources[at].route, @sources[at].total)
+    fresh.budget += found.work
+    fresh.push(@sources[at], found)
+  }
+
+  self = fresh
+}
+
+// Shortens the rows from the lowest up, so that each can use those that have just been.
+fn Basis.tidy(edit self) {
+  claim @says_the_same_as(old self)
+
+  for place in 0..@rows.size {
+    invariant @says_the_same_as(old self)
+
+    @shorten(place)
+  }
+
+  @tidy_at = @sources.size + @sources.size / 8
+}
+
+// Clears the other pivots from a row, if that's quick and makes it no longer.
+fn Basis.shorten(edit self, place: Size) {
+  claim @sources == old @sources
+
+  row = @rows[place] else return
+  if @is_stale(row) {
+    _ = @clear(place, max_work: 8 * row.length(), max_length: row.length())
+  }
+}
+
+// Clears the other pivots from the stale rows that a question met, from the lowest up, for as long
+// as the work that such questions have taken pays for it.
+fn Basis.refresh(edit self, stale: [Size], work: Int) {
+  claim @sources == old @sources
+
+  if not stale.is_empty() { @wasted += work }
+  for place in reverse stale {
+    if @wasted <= 0 { return }
+    spent = @clear(place, max_work: Int.max_value(), max_length: Size.max_items())
+    @wasted -= spent
+  }
+}
+
+// Clears other pivots from the row at this place, and returns the work that it took.
+fn Basis.clear(edit self, place: Size, max_work: Int, max_length: Size) -> Int {
+  claim @sources == old @sources
+
+  var found = Reduction { row: @rows[place] else panic("there's a row to clear") }
+  @eliminate(edit found, place, :within(max_work))
+  if found.row.length() <= max_length {
+    found.row.normalize(@order.edges[place])
+    found.row.shrink_to_fit()
+    if @lead_of(found.row) != place { panic("lower rows don't have this one's pivot") }
+    @rows[place] = take found.row
+  }
+
+  found.work
 }
 
 // Returns an amount for each edge, such that every added route's amounts add up to 0. So adding
 // them to one solution gives another. The free edges' amounts are in proportion to `choose`.
 pub fn Basis.shift(self, choose: fn(Int) -> Int) -> List<Integer> {
-  var scale = Integer.from_int(1)
-  for row in @rows { scale = lcm(scale, row.pivot_entry()) }
-
-  chosen = List.filled_by(@pivot_row.size, edge => choose(edge))
-  var amounts = chosen.map(amount => scale.mul_int(amount))
-  for row in @rows {
+  var amounts = List.filled_by(@order.places.size, edge => Integer.from_int(choose(edge)))
+  for place, listed in @rows {
+    row = listed else continue
+    pivot = @order.edges[place]
     var sum = Integer.from_int(0)
     for edge, entry in row.edges.entries {
-      if edge != row.pivot { sum = sum.sub(entry.mul_int(chosen[edge])) }
+      if edge != pivot { sum = sum.sub(entry.mul(amounts[edge])) }
     }
 
-    amounts[row.pivot] = sum.mul(divide_exactly(scale, row.pivot_entry()))
+    common = gcd(sum, row.edges.entries[pivot])
+    scale = divide_exactly(row.edges.entries[pivot], common)
+    if not is_one(scale) {
+      for edit amount in amounts { amount = amount.mul(scale) }
+    }
+
+    amounts[pivot] = divide_exactly(sum, common)
   }
 
   amounts
@@ -149,186 +398,7 @@ pub fn Basis.shift(self, choose: fn(Int) -> Int) -> List<Integer> {
 pub fn Basis.shift_that_changes(self, route: [Size]) -> List<Integer>? {
   claim (result is not none) == @leaves_open(route)
 
-  free = try @remainder(route, @match_pivots(route)).entries.keys().first()
+  rest = @reduce(route, 0).row.edges.entries.keys()
+  free = try rest.max_by(edge => @order.places[edge] else Size.max_items())
   @shift(edge => if edge == free { 1 } else { 0 })
-}
-
-// The sum of these multiples of rows, at one edge.
-spec fn sum_at(rows: [Row], multiples: [(Size, Integer)], edge: Size) -> Int {
-  multiples.sum(((row, factor)) => if row < rows.size {
-    factor.value() * rows[row].edges.at(edge)
-  } else {
-    0
-  })
-}
-
-spec fn Basis.matches(self, route: [Size], matched: Match) -> Bool {
-  matched.scale.value() != 0 and every row in @rows {
-    sum_at(@rows, matched.multiples, row.pivot)
-      == matched.scale.value() * crossings(route, row.pivot)
-  }
-}
-
-fn Basis.match_pivots(self, route: [Size]) -> Match {
-  claim @matches(route, result)
-
-  counts = Vector.counting(route)
-  var scale = Integer.from_int(1)
-  for edge, _ in counts.entries {
-    invariant scale.value() != 0
-
-    if @pivot_row[edge] is some(row) { scale = lcm(scale, @rows[row].pivot_entry()) }
-  }
-
-  var multiples = List<(Size, Integer)>()
-  for edge, count in counts.entries {
-    invariant every row in @rows {
-      sum_at(@rows, multiples, row.pivot)
-        == if _rest.has(row.pivot) { 0 } else { scale.value() * counts.at(row.pivot) }
-    }
-
-    row = @pivot_row[edge] else continue
-    multiples.push((row, count.mul(divide_exactly(scale, @rows[row].pivot_entry()))))
-  }
-
-  Match { scale, multiples }
-}
-
-// The part of the scaled route that the rows don't account for, which has only free edges.
-fn Basis.remainder(self, route: [Size], matched: Match) -> Vector {
-  proved require @matches(route, matched)
-  claim every row in @rows { result.at(row.pivot) == 0 }
-  claim every shift: Values {
-    if @allows(shift) {
-      result.dot(shift) == matched.scale.value() * shift.along(route)
-    }
-  }
-
-  claim result.is_zero() == not @leaves_open(route)
-
-  spec scale = matched.scale.value()
-  var rest = Vector.zero()
-  for at, edge in route {
-    invariant every other: Size { rest.at(other) == scale * crossings(route[..at], other) }
-
-    rest.add(edge, matched.scale)
-  }
-
-  for at, (row, factor) in matched.multiples {
-    invariant every edge: Size {
-      rest.at(edge) == scale * crossings(route, edge) - sum_at(@rows, matched.multiples[..at], edge)
-    }
-
-    // Subtracting a row makes no difference to a shift that the rows allow.
-    invariant every shift: Values {
-      if @allows(shift) { rest.dot(shift) == scale * shift.along(route) }
-    }
-
-    rest.add_multiple(@rows[row].edges, factor.neg())
-  }
-
-  proof zero_unless_open(self, rest, route, scale)
-  rest
-}
-
-// Removes the pivot of `new_row` from all the rows.
-fn clear_pivot(edit rows: List<Row>, edit holders: List<Set<Size>>, new_row: Row) {
-  proved require lists_holders(holders, rows)
-  claim lists_holders(holders, rows) and holders.size == old holders.size
-  claim rows.size == old rows.size
-  claim every number, row in rows {
-    row.edges.at(new_row.pivot) == 0 and row.differs_by(new_row, (old rows)[number])
-  }
-
-  numbers = holders[new_row.pivot].keys()
-  for at, holder in numbers {
-    invariant lists_holders(holders, rows) and holders.size == old holders.size
-    invariant rows.size == old rows.size
-    invariant every number, row in rows { row.differs_by(new_row, (old rows)[number]) }
-    invariant every number, row in rows {
-      row.edges.at(new_row.pivot) == 0 or numbers[at..].has(number)
-    }
-
-    edit row = rows[holder]
-    row.eliminate(new_row)
-    update_holders(edit holders, holder, row.edges, new_row.edges)
-  }
-}
-
-// Notes which of the edges in `changed` the row numbered `holder` has now.
-fn update_holders(edit holders: List<Set<Size>>, holder: Size, edges: Vector, changed: Vector) {
-  claim holders.size == old holders.size
-  claim every edge, listed in holders {
-    every number: Size {
-      listed.has(number)
-        == if number == holder and changed.at(edge) != 0 {
-          edges.at(edge) != 0
-        } else {
-          (old holders)[edge].has(number)
-        }
-    }
-  }
-
-  for edge, _ in changed.entries {
-    invariant every other, listed in holders {
-      every number: Size {
-        listed.has(number)
-          == if number == holder and changed.entries.has(other) and not _rest.has(other) {
-            edges.at(other) != 0
-          } else {
-            (old holders)[other].has(number)
-          }
-      }
-    }
-
-    if edges.entries.has(edge) {
-      holders[edge].add(holder)
-    } else {
-      holders[edge].swap_remove(holder)
-    }
-  }
-}
-
-// What stays the same when `before` is scaled, and a multiple of `new_row` is added to it.
-spec fn Row.differs_by(self, new_row: Row, before: Row) -> Bool {
-  @pivot == before.pivot
-    and (every edge: Size {
-      if new_row.edges.at(edge) == 0 { (@edges.at(edge) == 0) == (before.edges.at(edge) == 0) }
-    })
-    and every shift: Values {
-      if new_row.edges.dot(shift) == 0 {
-        (@edges.dot(shift) == 0) == (before.edges.dot(shift) == 0)
-      }
-    }
-}
-
-// Removes the pivot of `new_row` from this row.
-fn Row.eliminate(edit self, new_row: Row) {
-  claim @edges.at(new_row.pivot) == 0 and @differs_by(new_row, old self)
-
-  common = gcd(@edges.entries[new_row.pivot], new_row.pivot_entry())
-  factor = divide_exactly(@edges.entries[new_row.pivot], common).neg()
-  @edges.multiply(divide_exactly(new_row.pivot_entry(), common))
-  @edges.add_multiple(new_row.edges, factor)
-  @normalize()
-}
-
-fn Row.pivot_entry(self) -> read Integer { @edges.entries[@pivot] }
-
-// Makes the pivot's entry positive, and the numbers as small as they can be. Without this, their
-// length would grow with every row that's added.
-fn Row.normalize(edit self) {
-  claim @pivot == old @pivot
-  claim every edge: Size { (@edges.at(edge) == 0) == ((old @edges).at(edge) == 0) }
-  claim every shift: Values { (@edges.dot(shift) == 0) == ((old @edges).dot(shift) == 0) }
-
-  common = @edges.gcd_with(@pivot_entry())
-  divisor = if @pivot_entry().negative { common.neg() } else { common }
-  @edges.divide(divisor)
-}
-
-pub fn lcm(a: Integer, b: Integer) -> Integer {
-  claim if a.value() != 0 and b.value() != 0 { result.value() != 0 }
-
-  a.mul(divide_exactly(b, gcd(a, b)))
 }

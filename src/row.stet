@@ -17,7 +17,9 @@ pub spec fn Row.holds(self, values: Values, scale: Int) -> Bool {
 pub fn Row.of(route: [Size], total: Int) -> Row {
   claim every edge: Size { result.edges.at(edge) == crossings(route, edge) }
   claim every values: Values {
-    every scale: Int { result.holds(values, scale) == (values.along(route) == total * scale) }
+    every scale: Int {
+      result.holds(values, scale) == (values.along(route) == total * scale)
+    }
   }
 
   Row { edges: Vector.counting(route), total: Integer.from_int(total) }

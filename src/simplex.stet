@@ -2,9 +2,8 @@
 // among a draft's moves, so whatever it does, the draft stays a solution.
 
 import big { Integer }
-import ./basis { lcm }
 import ./evidence { Side, Term }
-import ./fraction { Fraction, divide_exactly }
+import ./fraction { Fraction, divide_exactly, lcm }
 import ./solver { Expansion }
 import ./tableau { Draft }
 import ./vector { Vector }

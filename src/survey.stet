@@ -266,7 +266,7 @@ pub fn Survey.runs(self) -> List<Run> {
   claim every run in result { run.route.is_marked_for(@graph.edges) }
 
   var runs = List<Run>()
-  for route in @finest_pieces(@basis, exact_only: true) {
+  for route in @finest_pieces(@basis.tidied(), exact_only: true) {
     inference = @infer(route.edges) else panic("the stretch is pinned down")
     runs.push(Run { route, inference })
   }
@@ -288,7 +288,7 @@ pub fn Survey.stretches(self) -> List<Stretch> {
   }
 
   var stretches = List<Stretch>()
-  for route in @finest_pieces(@full_basis(), exact_only: false) {
+  for route in @finest_pieces(@full_basis().tidied(), exact_only: false) {
     range = @infer_range(route.edges) else panic("the stretch has a range")
     stretches.push(Stretch { route, range })
   }
@@ -308,8 +308,9 @@ pub fn Survey.suggest(self, permitted: Permitted) -> Route? {
   claim (result is none)
     == every route in permitted.routes { not is_new_information(route.edges, @measurements) }
 
+  basis = @full_basis().tidied()
   for route in permitted.routes {
-    shift = @full_basis().shift_that_changes(route.edges) else continue
+    shift = basis.shift_that_changes(route.edges) else continue
     if not evidence.shows_new_information(shift, route.edges, @measurements) {
       panic("a shift changes no measured total")
     }
@@ -337,7 +338,7 @@ pub fn Survey.plan(self, permitted: Permitted) -> List<Route> {
     }
   }
 
-  var basis = copy @full_basis(), routes = List<Route>()
+  var basis = @full_basis().tidied(), routes = List<Route>()
   for route in permitted.routes {
     invariant every shift: Values {
       basis.allows(shift)
@@ -384,7 +385,7 @@ pub fn Survey.blind_spots(self, permitted: Permitted) -> BlindSpots {
       })
   }
 
-  var basis = copy @full_basis(), routes = List<read Route>()
+  var basis = @full_basis().tidied(), routes = List<read Route>()
   for done, measurement in @measurements {
     invariant routes.size == done and every i in 0..done { routes[i] == @measurements[i].route }
 
