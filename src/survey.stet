@@ -32,6 +32,10 @@ pub type Survey {
     @basis.allows(shift) == changes_no_total(shift, exact(@measurements))
   }
 
+  claim every values: Values {
+    if solves(values, @measurements) { @basis.fits(values, values.denominator) }
+  }
+
   claim if @region is some(region) {
     region.stands_for(@measurements)
   } else {
@@ -83,7 +87,10 @@ pub fn Survey.record(edit self, route: Route, total: Int, tolerance: Tolerance =
   claim if fails Contradiction(found) { found.adds_up(offered) }
 
   next = Measurement { route, total, tolerance }
-  expected = @infer(route.edges)
+  reduced = @basis.reduce(route.edges, total)
+
+  // A combination may have thousands of terms, so it's only looked for if it may be needed.
+  expected = if reduced.is_open() or reduced.agrees() { none } else { @infer(route.edges) }
   if expected is some(inference) and next.side_passed_by(inference.value) is not none {
     @measurements.push(next)
     fail refuse_last(edit @measurements, inference.terms, inference.divisor)
@@ -102,13 +109,12 @@ pub fn Survey.record(edit self, route: Route, total: Int, tolerance: Tolerance =
         Measurement { route, total, tolerance },
         inference.value,
       )
-    } else {
+    } else if reduced.is_open() {
       evidence.any_total_fits(old @measurements, Measurement { route, total, tolerance })
     }
   }
 
-  if tolerance == 0 and expected is none {
-    @basis.add(route.edges)
+  if tolerance == 0 and @basis.add_reduced(route.edges, total, reduced) {
     @solver.add(route.edges, @measurements.size - 1)
   }
 }

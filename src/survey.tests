@@ -299,3 +299,15 @@ test "what was made for another graph is refused" {
   // Here the edges' numbers all fit, so nothing else would notice.
   expect panics(call, graph_of("A-B B-D")) == (call != :value and call != :range)
 }
+
+test "a value uses the first measurements that settle it, whichever way they're recorded" {
+  graph = graph_of("A-B B-C")
+  var forward = Survey.new(graph), backward = Survey.new(graph)
+  figures = [("A B", 1), ("A B C", 3), ("B C", 2)]
+  for (route, total) in figures { forward.time(route, total) }
+  for (route, total) in reverse figures { backward.time(route, total) }
+  expect shown(forward.value(0)) == "1 = m0" and shown(forward.value(1)) == "2 = -m0 + m1"
+  expect shown(backward.value(0)) == "1 = -m0 + m1" and shown(backward.value(1)) == "2 = m0"
+  expect backward.time("A B", 2) fails Contradiction(found)
+    and "{found}" == "-m0 + m1 - m3 should be 0, but is -1"
+}
