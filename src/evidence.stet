@@ -376,6 +376,18 @@ fn cancels_out(counts: Map<Size, Integer>) -> Bool {
   counts.all((_, count) => count.is_zero())
 }
 
+// The equation is the weighted sum of the terms' measurements.
+spec fn Equation.is_sum_of(self, terms: [Term], measurements: [Measurement]) -> Bool {
+  (every edge: Size {
+    count_at(@counts, edge) == weighted_crossings(terms, measurements, edge)
+  })
+    and (every values: Values {
+      weigh(@counts, values) == weighted_along(terms, measurements, values)
+    })
+    and @total.value() == weighted_total(terms, measurements)
+    and @allowance.value() == weighted_allowance(terms, measurements)
+}
+
 fn add_up(terms: [Term], measurements: [Measurement]) -> Equation {
   require terms.all(term => term.measurement < measurements.size)
   claim every values: Values {
@@ -384,16 +396,14 @@ fn add_up(terms: [Term], measurements: [Measurement]) -> Equation {
     terms_stay_close(values, terms, measurements)
   }
 
-  claim every edge: Size {
-    count_at(result.counts, edge) == weighted_crossings(terms, measurements, edge)
-  }
+  claim result.is_sum_of(terms, measurements)
 
-  claim every values: Values {
-    weigh(result.counts, values) == weighted_along(terms, measurements, values)
-  }
+  add_up_in_words(terms, measurements) else add_up_any(terms, measurements)
+}
 
-  claim result.total.value() == weighted_total(terms, measurements)
-  claim result.allowance.value() == weighted_allowance(terms, measurements)
+fn add_up_any(terms: [Term], measurements: [Measurement]) -> Equation {
+  proved require every term in terms { term.measurement < measurements.size }
+  claim result.is_sum_of(terms, measurements)
 
   var counts = Map<Size, Integer>(), total = Integer.from_int(0), allowance = Integer.from_int(0)
   for at, term in terms {
@@ -408,6 +418,86 @@ fn add_up(terms: [Term], measurements: [Measurement]) -> Equation {
   }
 
   Equation { counts, total, allowance }
+}
+
+// This is ten times as quick, but gives up if a number outgrows its words. It also does if there
+// are too few terms to pay for a list of all the edges.
+fn add_up_in_words(terms: [Term], measurements: [Measurement]) -> Equation? {
+  proved require every term in terms { term.measurement < measurements.size }
+  claim if result is some(sum) { sum.is_sum_of(terms, measurements) }
+
+  var counts = List<Int>(), total: i128 = 0, allowance: i128 = 0
+  for at, term in terms {
+    invariant total == weighted_total(terms[..at], measurements)
+    invariant allowance == weighted_allowance(terms[..at], measurements)
+    invariant every edge: Size {
+      listed_at(counts, edge) == weighted_crossings(terms[..at], measurements, edge)
+    }
+
+    invariant every values: Values {
+      weigh_listed(counts, values) == weighted_along(terms[..at], measurements, values)
+    }
+
+    (weight, measurement) = (try term.weight.to_int(), measurements[term.measurement])
+    if not add_listed(edit counts, measurement.route.edges, weight, 256 * terms.size) {
+      return none
+    }
+
+    total = try total.checked_add(i128(weight) * measurement.total)
+    allowance = try allowance.checked_add(i128(weight).abs() * measurement.tolerance)
+  }
+
+  Equation {
+    counts: unlisted(counts),
+    total: Integer.from_i128(total),
+    allowance: Integer.from_i128(allowance),
+  }
+}
+
+spec fn listed_at(counts: [Int], edge: Int) -> Int { counts.get(edge) else 0 }
+
+spec fn weigh_listed(counts: [Int], values: Values) -> Int {
+  last = counts.last() else return 0
+  weigh_listed(counts[..counts.size - 1], values) + last * values.at(counts.size - 1)
+}
+
+// Returns false if an edge's number is past `max_edge`, or its count doesn't fit.
+fn add_listed(edit counts: List<Int>, edges: [Size], weight: Int, max_edge: Int) -> Bool {
+  claim if result {
+    every edge: Size {
+      listed_at(counts, edge) == listed_at(old counts, edge) + weight * crossings(edges, edge)
+    }
+  }
+
+  claim if result {
+    every values: Values {
+      weigh_listed(counts, values)
+        == weigh_listed(old counts, values) + weight * values.along(edges)
+    }
+  }
+
+  for edge in edges {
+    if edge >= counts.size {
+      if edge > max_edge { return false }
+      counts.grow_to(edge + 1, 0)
+    }
+
+    counts[edge] = counts[edge].checked_add(weight) else return false
+  }
+
+  true
+}
+
+fn unlisted(listed: [Int]) -> Map<Size, Integer> {
+  claim every edge: Size { count_at(result, edge) == listed_at(listed, edge) }
+  claim every values: Values { weigh(result, values) == weigh_listed(listed, values) }
+
+  var counts = Map<Size, Integer>()
+  for edge, count in listed {
+    if count != 0 { add_edge(edit counts, edge, Integer.from_int(count)) }
+  }
+
+  counts
 }
 
 // Returns the total of `edges`, if the terms' routes add up to `divisor` times those edges, and

@@ -77,3 +77,17 @@ test "a shift shows new information only if it changes that route alone" {
   expect not shows_new_information(shift, [0, 1], star()[..2])
   expect not shows_new_information(shift, [0], star()[..3])
 }
+
+test "words add up as big numbers do, or give up" (drawn: List<(u8, Int)>, total: Int, wide: Size) {
+  measurements = star().map(it => Measurement { ..it, total, tolerance: wide })
+  terms = weighted(drawn.map(((number, weight)) => (Size(number % 4), weight)))
+  (sum, expected) = (add_up(terms, measurements), add_up_any(terms, measurements))
+  expect sum.total == expected.total and sum.allowance == expected.allowance
+  expect sum.counts.filter((_, it) => not it.is_zero())
+    == expected.counts.filter((_, it) => not it.is_zero())
+}
+
+test "counts that would wrap round to 0 in a word don't cancel out" {
+  lowest = Int.min_value()
+  expect refute(weighted([(0, lowest), (3, lowest)]), star()) is none
+}
