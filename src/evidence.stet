@@ -41,6 +41,11 @@ internal fn Measurement.side_passed_by(self, total: Fraction) -> Side? {
 // One measurement, by its number, taken `weight` times. A negative weight subtracts it.
 pub data Term { measurement: Size, weight: Integer }
 
+// The side that this term's measurement goes to, to take the term's combination to `side`.
+internal fn Term.side_for(self, side: Side) -> Side {
+  if @weight.negative { side.opposite() } else { side }
+}
+
 // The terms' routes add up to `divisor` times the route that was asked about. So their totals add
 // up to `divisor` times its `value`.
 pub data Inference { value: Fraction, terms: List<Term>, divisor: Integer }
@@ -140,6 +145,13 @@ pub spec fn fit(values: Values, measurement: Measurement) -> Bool {
   (measurement.total - measurement.tolerance) * values.denominator
     <= values.along(measurement.route.edges)
     <= (measurement.total + measurement.tolerance) * values.denominator
+}
+
+internal spec fn Measurement.end(self, side: Side) -> Int { @total + side.sign * @tolerance }
+
+// The values put the route's total at one end of its tolerance.
+pub spec fn at_limit(values: Values, measurement: Measurement, side: Side) -> Bool {
+  values.along(measurement.route.edges) == measurement.end(side) * values.denominator
 }
 
 pub spec fn solves(values: Values, measurements: [Measurement]) -> Bool {

@@ -1,22 +1,28 @@
 // All the solutions of some measurements, of which any may have a tolerance.
 
+import big { Integer }
 import ./basis { Basis }
 import ./evidence {
-  Bound, Combination, Measurement, Range, Side, changes_no_total, has_solution, is_new_information,
-  is_reached, proves_end, solves, stays_within,
+  Bound, Combination, Measurement, Range, Side, Term, changes_no_total, has_solution,
+  is_new_information, is_reached, proves_end, solves, stays_within,
 }
+import ./fraction { divide_exactly, gcd, is_one }
+import ./repeats { Repeats }
 import ./simplex
 import ./solver { Expansion, Solver }
 import ./tableau { Draft, Tableau }
 import ./values { Values }
 
 // The measurements themselves are the survey's, which passes them in.
-pub type Region { pub readonly basis: Basis, solver: Solver, tableau: Tableau }
+pub type Region { pub readonly basis: Basis, solver: Solver, tableau: Tableau, repeats: Repeats }
 
 pub spec fn Region.stands_for(self, measurements: [Measurement]) -> Bool {
-  @tableau.stands_for(measurements) and has_solution(measurements) and every shift: Values {
-    @basis.allows(shift) == changes_no_total(shift, measurements)
-  }
+  @tableau.stands_for(measurements)
+    and @repeats.stand_for(measurements)
+    and has_solution(measurements)
+    and every shift: Values {
+      @basis.allows(shift) == changes_no_total(shift, measurements)
+    }
 }
 
 // The measurements must have a solution.
@@ -27,6 +33,7 @@ pub fn Region.of(measurements: [Measurement], edge_count: Size) -> Region {
     basis: Basis.new(edge_count),
     solver: Solver.new(edge_count),
     tableau: Tableau.new(),
+    repeats: Repeats.new(),
   }
 
   for number in 0..measurements.size {
@@ -53,6 +60,7 @@ pub fn Region.admit_last(edit self, measurements: [Measurement]) -> Combination?
     if not @basis.add(edges) { panic("a settled route has an expansion") }
     @solver.add(edges, earlier.size)
     @tableau.add_independent(measurements)
+    @repeats.add_independent(measurements)
     return none
   }
 
@@ -72,6 +80,7 @@ pub fn Region.admit_last(edit self, measurements: [Measurement]) -> Combination?
 
   @tableau.apply(draft.into_edits(), earlier)
   @tableau.add_combination(combination, measurements)
+  @repeats.add_combination(combination, measurements)
 
   // Held totals stay whole numbers this way, so fractions don't grow with every measurement.
   if last_move is some(slot) {
@@ -115,15 +124,46 @@ fn Region.furthest(
     if solves(values, measurements) { stays_within(values, edges, side, result.value) }
   }
 
+  var stops = List<Term>(), tied = Expansion { terms: [], divisor: Integer.from_int(1) }
+  for term in start.terms {
+    if @repeats.stop_for(term, side) is some(measurement) {
+      stops.push(Term { measurement, weight: term.weight })
+    } else {
+      tied.terms.push(term)
+    }
+  }
+
   var draft = Draft.of(@tableau, measurements)
-  _ = simplex.push(edit draft, start, side)
-  found = checked(edges, side, simplex.held_expansion(draft, start), measurements)
-  if draft.total_of(found.combination.terms, found.combination.divisor) != found.value {
+  _ = simplex.push(edit draft, tied, side)
+  expansion = joined(stops, simplex.held_expansion(draft, tied), start.divisor)
+  found = checked(edges, side, expansion, measurements)
+  terms = found.combination.terms
+  if not (@repeats.are_stops(terms, side) and terms.all(term => {
+    @repeats.is_loose(term.measurement) or draft.is_at_limit(term.measurement, term.side_for(side))
+  })) {
     panic("a push reaches its bound")
   }
 
-  proof tableau.total_is_reached(draft, found.combination, edges, found.value)
   found
+}
+
+// The sum of these terms and an expansion, over `divisor`, in lowest terms.
+fn joined(take terms: List<Term>, take rest: Expansion, divisor: Integer) -> Expansion {
+  if not is_one(rest.divisor) {
+    for edit term in terms { term.weight = term.weight.mul(rest.divisor) }
+  }
+
+  terms.append(take rest.terms)
+  terms.sort_by_int(term => term.measurement)
+  whole = divisor.mul(rest.divisor)
+  var common = copy whole
+  for term in terms {
+    if is_one(common) { return Expansion { terms, divisor: whole } }
+    common = gcd(common, term.weight)
+  }
+
+  for edit term in terms { term.weight = divide_exactly(term.weight, common) }
+  Expansion { terms, divisor: divide_exactly(whole, common) }
 }
 
 fn checked(

@@ -134,6 +134,19 @@ test "an overlapping route narrows its edges' ranges, and they narrow its own" {
   expect shown(survey.range_along("A B C")) == "31 to 32"
 }
 
+test "repeats narrow a route to its tightest limits, until another route ties it to others" {
+  var survey = Survey.new(graph_of("A-B B-C"))
+  for (route, total) in [("A B", 10), ("A B C", 30), ("B A", 12), ("C B A", 29), ("A B", 11)] {
+    survey.time(route, total, 3)
+  }
+
+  expect shown(survey.range(1)) == "14 to 23"
+  expect proofs(survey.range(1)) == ["-m0 + m1", "-m2 + m3"]
+
+  survey.time("B C", 24, 2)
+  expect shown(survey.range(0)) == "9 to 10" and proofs(survey.range(0)) == ["m2", "m3 - m5"]
+}
+
 test "routes have ranges though none of their edges does" {
   var survey = Survey.new(graph_of("A>X B>X X>C X>D"))
   for route in ["A X C", "B X D", "A X D"] { survey.time(route, 30, 1) }
@@ -229,6 +242,12 @@ test "just what has a solution is accepted, and a refused set has none to spare"
   }
 }
 
+fn is_in_order_and_lowest_terms(combination: Combination) -> Bool {
+  var common = small(combination.divisor)
+  for term in combination.terms { common = common.gcd(small(term.weight)) }
+  common == 1 and combination.terms.map(term => term.measurement).is_sorted()
+}
+
 // A survey of those measurements that are accepted.
 fn survey_of(graph: Graph, measurements: [Measurement]) -> Survey {
   var survey = Survey.new(graph)
@@ -261,6 +280,7 @@ test "a range runs between the extreme corners, and its combinations add up" (se
       divisor = small(end.combination.divisor)
       expect counts == model.counts(edges, edge_count).map(count => count * divisor)
       expect small(end.combination.allowance) == allowance
+      expect is_in_order_and_lowest_terms(end.combination)
       expect Fraction.of(total + sign * allowance, divisor) == end.value
     }
   }

@@ -7,8 +7,8 @@ part proofs/tableau
 
 import big { Integer }
 import ./evidence {
-  Combination, Measurement, Term, admits, changes_no_total, fit, gives, has_solution,
-  is_new_information, is_reached, solves, weighted_along,
+  Combination, Measurement, Side, Term, admits, at_limit, changes_no_total, fit, gives,
+  has_solution, is_new_information, is_reached, solves, weighted_along,
 }
 import ./fraction { Fraction, divide_exactly, gcd, is_ratio, is_sum }
 import ./values { Values, along_mix, mix, shifted }
@@ -344,6 +344,14 @@ pub fn Draft.total_of(self, terms: [Term], divisor: Integer) -> Fraction {
   }
 
   Fraction.new(sum.numerator, sum.denominator.mul(divisor))
+}
+
+pub fn Draft.is_at_limit(self, number: Size, side: Side) -> Bool {
+  claim every values: Values {
+    if result and @is_given_by(values) { at_limit(values, @measurements[number], side) }
+  }
+
+  @total(number).compare(Fraction.whole(@measurements[number].limit(side))) == 0
 }
 
 // Returns every move that changes one of these measurements' totals, and maybe some that don't.
