@@ -13,7 +13,7 @@ import ./solver { Expansion, Solver }
 import ./tableau { Draft, Tableau }
 import ./values { Values }
 
-// The measurements themselves are the survey's, which passes them in.
+// The measurements themselves are the caller's, which passes them in.
 pub type Region { pub readonly basis: Basis, solver: Solver, tableau: Tableau, repeats: Repeats }
 
 pub spec fn Region.stands_for(self, measurements: [Measurement]) -> Bool {
@@ -25,24 +25,16 @@ pub spec fn Region.stands_for(self, measurements: [Measurement]) -> Bool {
     }
 }
 
-// The measurements must have a solution.
-pub fn Region.of(measurements: [Measurement], edge_count: Size) -> Region {
-  claim result.stands_for(measurements)
+pub fn Region.new(edge_count: Size) -> Region {
+  claim result.stands_for([])
 
-  var region = Region {
+  prove solves(Values { numerators: [] }, [])
+  Region {
     basis: Basis.new(edge_count),
     solver: Solver.new(edge_count),
     tableau: Tableau.new(),
     repeats: Repeats.new(),
   }
-
-  for number in 0..measurements.size {
-    if region.admit_last(measurements[..number + 1]) is not none {
-      panic("the measurements have a solution")
-    }
-  }
-
-  region
 }
 
 // Adds the last of these measurements, unless no solution of the earlier ones fits it. Then this

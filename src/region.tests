@@ -319,7 +319,8 @@ test "Bland's rule gets as far as the steepest moves do" (seed: Int) {
   var rng = random.new(seed)
   graph = random_graph(edit rng)
   measurements = survey_of(graph, random_measurements(graph, 20, edit rng)).measurements
-  region = Region.of(measurements, graph.edges.size)
+  var region = Region.new(graph.edges.size)
+  for count in 1..=measurements.size { expect region.admit_last(measurements[..count]) is none }
   edges = random_route(graph, edit rng).edges
   expansion = region.solver.expand(edges) else return
   range = region.range(edges, measurements) else panic("the route has a range")
@@ -444,6 +445,27 @@ test "a measurement that's given a tolerance no longer proves a value" {
   survey.correct(1, 10, tolerance: 2)
   expect survey.value(0) is none and survey.runs().is_empty()
   expect shown(survey.range(0)) == "9 to 12"
+}
+
+test "a measurement that exact ones settle keeps its number, and counts once they no longer do" {
+  var survey = Survey.new(graph_of("A-B B-C"))
+  for (route, total, tolerance) in [
+    ("A B", 10, 0),
+    ("B A", 10, 0),
+    ("A B", 11, 2),
+    ("A B C", 30, 1),
+  ] {
+    survey.time(route, total, tolerance)
+  }
+
+  expect shown(survey.range(1)) == "19 to 21"
+    and proofs(survey.range(1)) == ["-m0 + m3", "-m0 + m3"]
+  expect survey.offer("B C", 23, 1) == "-m0 + m3 - m4 should be within 2 of 0, but is -3"
+
+  survey.correct(0, 10, tolerance: 5)
+  expect proofs(survey.range(1)) == ["-m1 + m3", "-m1 + m3"]
+  survey.correct(1, 10, tolerance: 5)
+  expect shown(survey.range(1)) == "16 to 22"
 }
 
 test "a measurement that's made exact gives values and runs" {

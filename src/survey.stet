@@ -4,6 +4,7 @@ import big { Integer }
 import splitmix
 import ./basis { Basis }
 import ./blind_spots { BlindSpots, trades }
+import ./essentials { Essentials }
 import ./evidence {
   Bound, Combination, Contradiction, Inference, Measurement, Range, Term, Tolerance,
   all_solutions_agree, changes_no_total, changes_none, exact, is_reached, is_new_after_others,
@@ -12,7 +13,6 @@ import ./evidence {
 import ./fraction { Fraction }
 import ./graph { Graph, Route }
 import ./permitted { Permitted }
-import ./region { Region }
 import ./solver { Solver }
 import ./values { Values, unit }
 
@@ -20,9 +20,9 @@ import ./values { Values, unit }
 pub type Survey {
   pub readonly graph: Graph,
   pub readonly measurements: List<Measurement>,
-  basis: Basis,     // The routes that were measured with tolerance 0.
-  solver: Solver,   // Those of them that the earlier ones didn't settle.
-  region: Region?,  // This is only kept, and paid for, once a measurement has a tolerance.
+  basis: Basis,             // The routes that were measured with tolerance 0.
+  solver: Solver,           // Those of them that the earlier ones didn't settle.
+  essentials: Essentials?,  // This is only kept, and paid for, once a measurement has a tolerance.
 }
   // The measurements never contradict each other.
   claim has_solution(@measurements)
@@ -36,8 +36,8 @@ pub type Survey {
     if solves(values, @measurements) { @basis.fits(values, values.denominator) }
   }
 
-  claim if @region is some(region) {
-    region.stands_for(@measurements)
+  claim if @essentials is some(essentials) {
+    essentials.stand_for(@measurements)
   } else {
     every measurement in @measurements { measurement.tolerance == 0 }
   }
@@ -53,7 +53,7 @@ pub fn Survey.new(take graph: Graph) -> Survey {
 
   (basis, solver) = (Basis.new(graph.edges.size), Solver.new(graph.edges.size))
   prove solves(Values { numerators: [] }, [])
-  Survey { graph, measurements: [], basis, solver, region: none }
+  Survey { graph, measurements: [], basis, solver, essentials: none }
 }
 
 // Records all these measurements, or fails with the first contradiction among them.
@@ -96,13 +96,17 @@ pub fn Survey.record(edit self, route: Route, total: Int, tolerance: Tolerance =
     fail refuse_last(edit @measurements, inference.terms, inference.divisor)
   }
 
-  if tolerance > 0 and @region is none { @region = Region.of(@measurements, @graph.edges.size) }
+  if tolerance > 0 and @essentials is none {
+    @essentials = Essentials.of(@measurements, @graph.edges.size)
+  }
+
   @measurements.push(next)
-  if edit @region is some(region) and region.admit_last(@measurements) is some(against) {
+  if edit @essentials is some(essentials)
+      and essentials.admit_last(@measurements, is_implied: not reduced.is_open()) is some(against) {
     fail refuse_last(edit @measurements, against.terms, against.divisor)
   }
 
-  prove if @region is none { has_solution(offered) } by {
+  prove if @essentials is none { has_solution(offered) } by {
     if expected is some(inference) {
       evidence.agreed_total_fits(
         old @measurements,
@@ -169,7 +173,7 @@ pub fn Survey.correct(edit self, number: Size, total: Int, tolerance: Tolerance?
     evidence.wider_one_fits(@measurements, number, right)
   }
 
-  // The basis and the region depend on the old figures, so neither is kept.
+  // All that's been worked out depends on the old figures, so none of it is kept.
   var fresh = Survey.new(copy @graph)
   for at, measurement in @measurements {
     invariant fresh.measurements == offered[..at] and identical(fresh.graph, @graph)
@@ -417,7 +421,7 @@ fn Survey.full_basis(self) -> read Basis {
     result.allows(shift) == changes_no_total(shift, @measurements)
   }
 
-  if @region is some(region) { region.basis } else { @basis }
+  if @essentials is some(essentials) { essentials.region.basis } else { @basis }
 }
 
 // Returns the finest stretches of the measured routes that `basis` spans, each once.
@@ -503,5 +507,5 @@ fn Survey.infer_range(self, edges: [Size]) -> Range? {
     return Range { low: end, high: end }
   }
 
-  (try @region).range(edges, @measurements)
+  (try @essentials).range(edges, @measurements)
 }
