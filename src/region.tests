@@ -6,7 +6,7 @@ import sim
 import tasks
 import ./evidence { Contradiction, Inference, Term }
 import ./fraction { Fraction }
-import ./graph { Graph }
+import ./graph { Edge, Graph }
 import ./model { Reading }
 import ./permitted { Permitted }
 import ./samples {
@@ -315,7 +315,7 @@ test "honest totals are accepted, in any order, and each range holds the truth" 
   }
 }
 
-test "Bland's rule gets as far as the steepest moves do" (seed: Int) {
+test "Bland's rule gets as far as the steepest moves do, and so do partners" (seed: Int) {
   var rng = random.new(seed)
   graph = random_graph(edit rng)
   measurements = survey_of(graph, random_measurements(graph, 20, edit rng)).measurements
@@ -325,10 +325,36 @@ test "Bland's rule gets as far as the steepest moves do" (seed: Int) {
   expansion = region.solver.expand(edges) else return
   range = region.range(edges, measurements) else panic("the route has a range")
   for (end, side) in [(range.low, Side.low), (range.high, Side.high)] {
-    var draft = Draft.of(region.tableau, measurements)
-    _ = simplex.push(edit draft, expansion, side, patience: 0)
-    expect draft.total_of(end.combination.terms, end.combination.divisor) == end.value
+    for (patience, crowd) in [(0, 16), (1_000, 0), (2, 0)] {
+      var draft = Draft.of(region.tableau, measurements)
+      _ = simplex.push(edit draft, expansion, side, patience: patience, crowd: crowd)
+      expect draft.total_of(end.combination.terms, end.combination.divisor) == end.value
+      expect checked(edges, side, simplex.held_expansion(draft, expansion), measurements).value
+        == end.value
+    }
   }
+}
+
+// A stretch is held in by its own edges' limits, or by the whole line's less the other edges'.
+test "a stretch of a crowded line has the range that's worked out by hand" (seed: Int) {
+  var rng = random.new(seed)
+  graph = Graph.new(List.filled_by(60, i => Edge.two_way("n{i}", "n{i + 1}")))
+  (from, length) = (rng.below(30), 1 + rng.below(30))
+  var measurements = List<Measurement>(), inside = (0, 0), outside = (0, 0)
+  for edge in 0..60 {
+    (total, tolerance) = (rng.below(20), rng.below(6))
+    measurements.push(Measurement { route: graph.route_along("n{edge}", [edge]), total, tolerance })
+    edit sums = if from <= edge < from + length { inside } else { outside }
+    sums = (sums.0 + total - tolerance, sums.1 + total + tolerance)
+  }
+
+  (lowest, highest) = (inside.0 + outside.0, inside.1 + outside.1)
+  (whole, slack) = (lowest + rng.below(highest - lowest + 1), rng.below(6))
+  route = graph.route_along("n0", List.filled_by(60, it => Size(it)))
+  measurements.insert(rng.below(61), Measurement { route, total: whole, tolerance: slack })
+  (low, high) = (max(inside.0, whole - slack - outside.1), min(inside.1, whole + slack - outside.0))
+  expect shown(Survey.of(graph, measurements).predict_range(route.between(from, from + length)))
+    == "{low} to {high}"
 }
 
 test "values, predictions and runs are those of the exact measurements alone" (seed: Int) {

@@ -29,6 +29,7 @@ pub type Edits {
   totals: Map<Size, Fraction> = Map(),
   moves: Map<Size, Vector> = Map(),
   held: Map<Size, Size> = Map(),
+  spread: Set<Size> = Set(),  // The measurements that a move may have come to change.
 }
 
 // A tableau that can be changed without copying it, or disturbing it.
@@ -291,7 +292,13 @@ pub fn Draft.total(self, measurement: Size) -> read Fraction {
   @edits.totals.get(measurement) else @base.totals[measurement]
 }
 
-pub fn Draft.move(self, slot: Size) -> read Vector { @edits.moves.get(slot) else @base.moves[slot] }
+pub spec fn Draft.can_make(self, move: Vector) -> Bool { is_move(move, @measurements) }
+
+pub fn Draft.move(self, slot: Size) -> read Vector {
+  claim @can_make(result)
+
+  @edits.moves.get(slot) else @base.moves[slot]
+}
 
 pub fn Draft.held(self, slot: Size) -> Size { @edits.held.get(slot) else @base.held[slot] }
 
@@ -357,15 +364,18 @@ pub fn Draft.is_at_limit(self, number: Size, side: Side) -> Bool {
 // Returns every move that changes one of these measurements' totals, and maybe some that don't.
 pub fn Draft.movers_of(self, numbers: [Size]) -> Set<Size> {
   var slots = @base.movers_of(numbers)
-  for slot, _ in @edits.moves { slots.add(slot) }
+  if numbers.any(number => @edits.spread.has(number)) {
+    for slot, _ in @edits.moves { slots.add(slot) }
+  }
+
   slots
 }
 
 // Makes a move `steps` times, which must leave every total within its tolerance.
-pub fn Draft.advance(edit self, slot: Size, steps: Fraction) {
+pub fn Draft.advance(edit self, move: Vector, steps: Fraction) {
+  proved require @can_make(move)
   claim @is_for_the_same_as(old self)
 
-  move = @edits.moves.get(slot) else @base.moves[slot]
   spec before = edited(@base.totals, @edits.totals)
   add_steps(edit @edits.totals, @base.totals, move, steps, @measurements)
   proof move_keeps_solution(before, edited(@base.totals, @edits.totals), move, steps, @measurements)
@@ -432,23 +442,21 @@ pub fn Draft.hold(edit self, slot: Size, measurement: Size) -> List<Size> {
   others = @movers_of([measurement])
     .keys()
     .filter(other => other != slot and @move(other).entries.has(measurement))
+  if not others.is_empty() { @edits.spread.extend(@move(slot).entries.keys()) }
   for other in others {
-    @edits.moves[other] = cancel(@move(other), @move(slot), measurement, @measurements)
+    @edits.moves[other] = @offset(@move(other), slot, measurement)
   }
 
   others
 }
 
-// Returns the combination of two moves that leaves a measurement's total alone, in lowest terms.
-fn cancel(
-  take move: Vector,
-  other: Vector,
-  measurement: Size,
-  measurements: [Measurement],
-) -> Vector {
-  proved require is_move(move, measurements), is_move(other, measurements)
-  claim is_move(result, measurements)
+// Returns the combination of a move and the one in `slot` that leaves a measurement's total alone,
+// in lowest terms.
+pub fn Draft.offset(self, take move: Vector, slot: Size, measurement: Size) -> Vector {
+  proved require @can_make(move)
+  claim @can_make(result)
 
+  other = @move(slot)
   common = gcd(move.entries[measurement], other.entries[measurement])
   factor = divide_exactly(move.entries[measurement], common).neg()
   scale = divide_exactly(other.entries[measurement], common)
@@ -464,7 +472,7 @@ fn cancel(
     old move,
     factor.value(),
     other,
-    measurements,
+    @measurements,
   )
   move
 }

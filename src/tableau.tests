@@ -29,7 +29,7 @@ fn Draft.totals(self) -> List<Text> { List.filled_by(@measurements.size, it => "
 test "a move changes its own total and those that depend on it, in the draft alone" {
   (tableau, measurements) = (line_tableau(), line())
   var draft = Draft.of(tableau, measurements)
-  draft.advance(0, Fraction.of(1, 2))
+  draft.advance(copy draft.move(0), Fraction.of(1, 2))
   expect draft.totals() == ["21/2", "20", "61/2"]
   expect Draft.of(tableau, measurements).totals() == ["10", "20", "30"]
 }
@@ -38,12 +38,12 @@ test "once a total is held, other moves leave it alone, also after the draft is 
   var tableau = line_tableau()
   measurements = line()
   var draft = Draft.of(tableau, measurements)
-  draft.advance(0, Fraction.of(1))
+  draft.advance(copy draft.move(0), Fraction.of(1))
   expect draft.hold(0, 2) == [1]
   tableau.apply(draft.into_edits(), measurements)
 
   var later = Draft.of(tableau, measurements)
-  later.advance(1, Fraction.of(1))
+  later.advance(copy later.move(1), Fraction.of(1))
   expect later.totals() == ["10", "21", "31"] and later.held(0) == 2
   expect later.hold(0, 0) == [1]
 }
@@ -53,7 +53,7 @@ test "a move can't take a total past its tolerance" {
   expect tasks.isolated(() => {
     (tableau, measurements) = (line_tableau(), line())
     var draft = Draft.of(tableau, measurements)
-    draft.advance(0, Fraction.of(1))
-    draft.advance(1, Fraction.of(1, 9))
+    draft.advance(copy draft.move(0), Fraction.of(1))
+    draft.advance(copy draft.move(1), Fraction.of(1, 9))
   }) fails _
 }
