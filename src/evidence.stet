@@ -450,6 +450,9 @@ fn add_up_in_words(terms: [Term], measurements: [Measurement]) -> Equation? {
       weigh_listed(counts, values) == weighted_along(terms[..at], measurements, values)
     }
 
+    // Most of the time would go in waiting for each measurement to be fetched, and then its route.
+    if terms.get(at + 16) is some(later) { measurements.prefetch(later.measurement) }
+    if terms.get(at + 8) is some(later) { measurements[later.measurement].route.edges.prefetch(0) }
     (weight, measurement) = (try term.weight.to_int(), measurements[term.measurement])
     if not add_listed(edit counts, measurement.route.edges, weight, 256 * terms.size) {
       return none

@@ -6,6 +6,7 @@
 
 part proofs/repeats
 
+import bitset { BitSet }
 import ./evidence {
   Combination, Measurement, Side, Term, at_limit, changes_no_total, fit, is_new_information, solves,
 }
@@ -134,7 +135,7 @@ pub fn Repeats.stop_for(self, term: Term, side: Side) -> Size? {
 pub fn Repeats.are_stops(self, terms: [Term], side: Side) -> Bool {
   claim if result { @has_stops(terms, side) }
 
-  var seen = Set<Size>()
+  var seen = BitSet.new()
   for at, term in terms {
     invariant @has_stops(terms[..at], side)
     invariant every earlier in terms[..at] { seen.has(@families[earlier.measurement]) }
