@@ -31,8 +31,8 @@ pub type Basis {
 }
   claim is_echelon(@rows, @order)
   claim every values: Values {
-    every scale: Int {
-      all_hold(@rows, values, scale) == all_fit(@sources, values, scale)
+    every is_shift: Bool {
+      all_hold(@rows, values, is_shift) == all_fit(@sources, values, is_shift)
     }
   }
 
@@ -51,26 +51,29 @@ spec fn leads_at(edges: Vector, place: Int, order: Order) -> Bool {
   }
 }
 
-spec fn all_hold(rows: [Row?], values: Values, scale: Int) -> Bool {
+spec fn all_hold(rows: [Row?], values: Values, is_shift: Bool) -> Bool {
   every listed in rows {
-    if listed is some(row) { row.holds(values, scale) }
+    if listed is some(row) { row.holds(values, is_shift) }
   }
 }
 
-spec fn all_fit(sources: [Source], values: Values, scale: Int) -> Bool {
-  every source in sources { values.along(source.route) == source.total * scale }
+spec fn all_fit(sources: [Source], values: Values, is_shift: Bool) -> Bool {
+  every source in sources {
+    values.along(source.route) == values.sum_for(source.total, is_shift)
+  }
 }
 
-// Whether the numerators along each route for which `add` returned true make `scale` times its
-// total. The claims of `new` and `add` show that it means this, so callers needn't think about
-// rows.
-pub spec fn Basis.fits(self, values: Values, scale: Int) -> Bool {
+// Whether the values fit each route for which `add` returned true. The claims of `new` and `add`
+// show that it means this, so callers needn't think about rows.
+pub spec fn Basis.fits(self, values: Values, is_shift: Bool) -> Bool {
   opaque
-  all_hold(@rows, values, scale)
+  all_hold(@rows, values, is_shift)
 }
+
+pub spec fn Basis.is_solved_by(self, values: Values) -> Bool { @fits(values, is_shift: false) }
 
 // Whether this shift adds up to 0 along every route that was added.
-pub spec fn Basis.allows(self, shift: Values) -> Bool { @fits(shift, 0) }
+pub spec fn Basis.allows(self, shift: Values) -> Bool { @fits(shift, is_shift: true) }
 
 // Whether this route's total can change while those of the added routes stay the same.
 pub spec fn Basis.leaves_open(self, route: [Size]) -> Bool {
@@ -79,7 +82,7 @@ pub spec fn Basis.leaves_open(self, route: [Size]) -> Bool {
 
 pub spec fn Basis.says_the_same_as(self, other: Basis) -> Bool {
   every values: Values {
-    every scale: Int { @fits(values, scale) == other.fits(values, scale) }
+    every is_shift: Bool { @fits(values, is_shift) == other.fits(values, is_shift) }
   }
 }
 
@@ -95,9 +98,10 @@ pub fn Reduction.agrees(self) -> Bool { @row.edges.is_zero() and @row.total.is_z
 
 pub spec fn Basis.reduces(self, route: [Size], total: Int, found: Reduction) -> Bool {
   found.is_open() == @leaves_open(route) and every values: Values {
-    every scale: Int {
-      if @fits(values, scale) {
-        found.row.holds(values, scale) == (values.along(route) == total * scale)
+    every is_shift: Bool {
+      if @fits(values, is_shift) {
+        found.row.holds(values, is_shift)
+          == (values.along(route) == values.sum_for(total, is_shift))
       }
     }
   }
@@ -105,7 +109,7 @@ pub spec fn Basis.reduces(self, route: [Size], total: Int, found: Reduction) -> 
 
 pub fn Basis.new(edge_count: Size) -> Basis {
   claim every values: Values {
-    every scale: Int { result.fits(values, scale) }
+    every is_shift: Bool { result.fits(values, is_shift) }
   }
 
   Basis { order: Order.new(edge_count), rows: [], budget: edge_count }
@@ -159,8 +163,8 @@ fn Basis.is_pinned(self, edge: Size) -> Bool {
 pub fn Basis.reduce(self, route: [Size], total: Int) -> Reduction {
   claim @reduces(route, total, result)
   claim every values: Values {
-    every scale: Int {
-      if result.agrees() and @fits(values, scale) { values.along(route) == total * scale }
+    if result.agrees() and @is_solved_by(values) {
+      values.along(route) == total * values.denominator
     }
   }
 
@@ -186,9 +190,9 @@ type Extent = to_a_free_edge | within(Int)
 fn Basis.eliminate(self, edit found: Reduction, end: Size, extent: Extent) {
   proved require end <= @rows.size
   claim every values: Values {
-    every scale: Int {
-      if all_hold(@rows[..end], values, scale) {
-        found.row.holds(values, scale) == (old found).row.holds(values, scale)
+    every is_shift: Bool {
+      if all_hold(@rows[..end], values, is_shift) {
+        found.row.holds(values, is_shift) == (old found).row.holds(values, is_shift)
       }
     }
   }
@@ -197,9 +201,9 @@ fn Basis.eliminate(self, edit found: Reduction, end: Size, extent: Extent) {
   for edge, _ in found.row.edges.entries { places.add(@order.place(edge)) }
   while places.last() is some(place) {
     invariant every values: Values {
-      every scale: Int {
-        if all_hold(@rows[..end], values, scale) {
-          found.row.holds(values, scale) == (old found).row.holds(values, scale)
+      every is_shift: Bool {
+        if all_hold(@rows[..end], values, is_shift) {
+          found.row.holds(values, is_shift) == (old found).row.holds(values, is_shift)
         }
       }
     }
@@ -266,9 +270,10 @@ pub fn Basis.add_reduced(
   proved require @reduces(route, total, found)
   claim result == (old self).leaves_open(route)
   claim every values: Values {
-    every scale: Int {
-      @fits(values, scale)
-        == ((old self).fits(values, scale) and (not result or values.along(route) == total * scale))
+    every is_shift: Bool {
+      @fits(values, is_shift)
+        == ((old self).fits(values, is_shift)
+          and (not result or values.along(route) == values.sum_for(total, is_shift)))
     }
   }
 

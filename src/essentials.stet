@@ -48,7 +48,7 @@ pub fn Essentials.of(measurements: [Measurement], edge_count: Size) -> Essential
   for number, next in measurements {
     invariant essentials.stand_for(measurements[..number])
     invariant every values: Values {
-      if solves(values, measurements[..number]) { basis.fits(values, values.denominator) }
+      if solves(values, measurements[..number]) { basis.is_solved_by(values) }
     }
 
     invariant every shift: Values {
@@ -56,11 +56,30 @@ pub fn Essentials.of(measurements: [Measurement], edge_count: Size) -> Essential
     }
 
     reduced = basis.reduce(next.route.edges, next.total)
+    prove every values: Values {
+      if reduced.agrees() and solves(values, measurements[..number]) { fit(values, next) }
+    } by {
+      evidence.own_total_fits(values, next)
+    }
+
     if essentials.admit_last(measurements[..number + 1], is_implied: reduced.agrees()) is not none {
       panic("the measurements have a solution")
     }
 
+    prove every values: Values {
+      if solves(values, measurements[..number + 1]) {
+        solves(values, measurements[..number])
+          and values.along(next.route.edges) == next.total * values.denominator
+      }
+    }
+
+    spec before = basis
     basis.add_reduced(next.route.edges, next.total, reduced)
+    prove every values: Values {
+      if solves(values, measurements[..number + 1]) { basis.is_solved_by(values) }
+    } by {
+      prove before.is_solved_by(values)
+    }
   }
 
   essentials
@@ -99,8 +118,15 @@ pub fn Essentials.range(self, edges: [Size], measurements: [Measurement]) -> Ran
   claim if result is some(found) { found.adds_up(edges, measurements) }
 
   var range = try @region.range(edges, @kept)
+  spec before = range
   renumber(edit range.low.combination.terms, @numbers)
   renumber(edit range.high.combination.terms, @numbers)
+  proof sums_stay(
+    range.low.combination.terms, before.low.combination.terms, @kept, @numbers, measurements,
+  )
+  proof sums_stay(
+    range.high.combination.terms, before.high.combination.terms, @kept, @numbers, measurements,
+  )
   range
 }
 
@@ -115,5 +141,24 @@ spec fn is_renumbered(after: [Term], before: [Term], numbers: [Size]) -> Bool {
     term.measurement < numbers.size
       and after[at].measurement == numbers[term.measurement]
       and after[at].weight == term.weight
+  }
+}
+
+proof fn sums_stay(
+  after: [Term],
+  before: [Term],
+  kept: [Measurement],
+  numbers: [Size],
+  measurements: [Measurement],
+) {
+  require is_renumbered(after, before, numbers), are_picked(kept, numbers, measurements)
+  claim weighted_total(after, measurements) == weighted_total(before, kept)
+  claim weighted_allowance(after, measurements) == weighted_allowance(before, kept)
+  claim every edge: Size {
+    weighted_crossings(after, measurements, edge) == weighted_crossings(before, kept, edge)
+  }
+
+  if after.size > 0 {
+    sums_stay(after[..after.size - 1], before[..after.size - 1], kept, numbers, measurements)
   }
 }

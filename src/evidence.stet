@@ -491,13 +491,29 @@ fn add_listed(edit counts: List<Int>, edges: [Size], weight: Int, max_edge: Int)
     }
   }
 
-  for edge in edges {
+  for at, edge in edges {
+    invariant every other: Size {
+      listed_at(counts, other)
+        == listed_at(old counts, other) + weight * crossings(edges[..at], other)
+    }
+
+    invariant every values: Values {
+      weigh_listed(counts, values)
+        == weigh_listed(old counts, values) + weight * values.along(edges[..at])
+    }
+
+    spec before = counts
     if edge >= counts.size {
       if edge > max_edge { return false }
       counts.grow_to(edge + 1, 0)
     }
 
     counts[edge] = counts[edge].checked_add(weight) else return false
+    prove every values: Values {
+      weigh_listed(counts, values) == weigh_listed(before, values) + weight * values.at(edge)
+    } by {
+      one_count_changes(counts, before, edge, weight, values)
+    }
   }
 
   true
@@ -527,6 +543,13 @@ pub fn infer(
   claim if result is some(inference) { inference.is_forced(edges, measurements) }
   claim if result is some(inference) { all_solutions_agree(measurements, edges, inference.value) }
   claim if result is some(inference) { inference.adds_up(edges, measurements) }
+  claim every shift: Values {
+    if result is not none and changes_no_total(shift, exact(measurements)) {
+      shift.along(edges) == 0
+    }
+  } by {
+    exact_terms_stay(shift, old terms, measurements)
+  }
 
   var sum = add_up(terms, measurements)
   add_edges(edit sum.counts, edges, divisor.neg())

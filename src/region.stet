@@ -1,5 +1,7 @@
 // All the solutions of some measurements, of which any may have a tolerance.
 
+part proofs/region
+
 import big { Integer }
 import ./basis { Basis }
 import ./evidence {
@@ -57,6 +59,7 @@ pub fn Region.admit_last(edit self, measurements: [Measurement]) -> Combination?
   }
 
   combination = checked(edges, :low, expansion, earlier).combination  // Either side would do.
+  proof combination_adds_nothing(combination, edges, earlier)
   var draft = Draft.of(@tableau, earlier), last_move: Size? = none
   if next.side_passed_by(draft.total_of(combination.terms, combination.divisor)) is some(side) {
     last_move = simplex.push(edit draft, expansion, side.opposite(), next.limit(side))
@@ -96,10 +99,9 @@ pub fn Region.range(self, edges: [Size], measurements: [Measurement]) -> Range? 
     return none
   }
 
-  Range {
-    low: @furthest(edges, :low, start, measurements),
-    high: @furthest(edges, :high, start, measurements),
-  }
+  low = @furthest(edges, :low, start, measurements)
+  proof combination_adds_nothing(low.combination, edges, measurements)
+  Range { low, high: @furthest(edges, :high, start, measurements) }
 }
 
 fn Region.furthest(
@@ -110,6 +112,7 @@ fn Region.furthest(
   measurements: [Measurement],
 ) -> Bound {
   proved require @stands_for(measurements)
+  claim result.combination.stands_for(edges, measurements)
   claim proves_end(result, side, edges, measurements)
     and is_reached(measurements, edges, result.value)
   claim every values: Values {
@@ -136,6 +139,7 @@ fn Region.furthest(
     panic("a push reaches its bound")
   }
 
+  proof end_is_reached(found, side, edges, draft, @repeats)
   found
 }
 

@@ -92,6 +92,17 @@ pub fn Repeats.add_independent(edit self, measurements: [Measurement]) {
   number = measurements.size - 1
   @families.push(number)
   @tightest.push(Tightest { low: number, high: number })
+  prove every first, listed in @tightest {
+    if listed is not none {
+      any shift: Values { moves_only(shift, first, @families, measurements) }
+    }
+  } by {
+    if first < number {
+      stays_loose_after_new(first, old @families, measurements)
+    } else {
+      new_one_is_loose(old @families, measurements)
+    }
+  }
 }
 
 // Adds the last of these measurements, whose route is this combination of the earlier ones.
@@ -103,17 +114,50 @@ pub fn Repeats.add_combination(edit self, combination: Combination, measurements
   )
   claim @stand_for(measurements)
 
-  number = measurements.size - 1
   if combination.terms is [only] and only.weight == combination.divisor {
-    first = @families[only.measurement]
-    if edit @tightest[first] is some(tightest) { tightest.include(number, measurements) }
-    @families.push(first)
-  } else {
-    for term in combination.terms { @tightest[@families[term.measurement]] = none }
-    @families.push(number)
+    proof one_term_is_repeat(combination, measurements)
+    @add_repeat(only.measurement, measurements)
+    return
   }
 
+  for at, term in combination.terms {
+    invariant @stand_for(measurements[..measurements.size - 1]) and @families == old @families
+    invariant every done in combination.terms[..at] { not @is_loose(done.measurement) }
+
+    @tightest[@families[term.measurement]] = none
+  }
+
+  spec before = self
+  @families.push(measurements.size - 1)
   @tightest.push(none)
+  prove every first, listed in @tightest {
+    if listed is not none {
+      any shift: Values { moves_only(shift, first, @families, measurements) }
+    }
+  } by {
+    stays_loose_after_combination(first, before.families, combination, measurements)
+  }
+}
+
+fn Repeats.add_repeat(edit self, repeated: Size, measurements: [Measurement]) {
+  proved require repeated < measurements.size - 1, @stand_for(measurements[..measurements.size - 1])
+  proved require have_same_route(measurements[measurements.size - 1], measurements[repeated])
+  claim @stand_for(measurements)
+
+  family = @families[repeated]
+  if edit @tightest[family] is some(tightest) {
+    tightest.include(measurements.size - 1, measurements)
+  }
+
+  @families.push(family)
+  @tightest.push(none)
+  prove every first, listed in @tightest {
+    if listed is not none {
+      any shift: Values { moves_only(shift, first, @families, measurements) }
+    }
+  } by {
+    stays_loose_after_repeat(first, old @families, repeated, measurements)
+  }
 }
 
 fn Tightest.include(edit self, number: Size, measurements: [Measurement]) {

@@ -8,17 +8,16 @@ import ./vector { Vector }
 // Each edge's value times its entry adds up to `total`.
 pub type Row { pub readonly edges: Vector, pub readonly total: Integer }
 
-// Whether the numerators make `scale` times the total. With their denominator as the scale, that
-// says that the values fit the row. With 0, it says that they're a shift that it doesn't see.
-pub spec fn Row.holds(self, values: Values, scale: Int) -> Bool {
-  @edges.dot(values) == @total.value() * scale
+// Whether the values solve the equation, or are a shift that it doesn't see.
+pub spec fn Row.holds(self, values: Values, is_shift: Bool) -> Bool {
+  @edges.dot(values) == values.sum_for(@total.value(), is_shift)
 }
 
 pub fn Row.of(route: [Size], total: Int) -> Row {
   claim every edge: Size { result.edges.at(edge) == crossings(route, edge) }
   claim every values: Values {
-    every scale: Int {
-      result.holds(values, scale) == (values.along(route) == total * scale)
+    every is_shift: Bool {
+      result.holds(values, is_shift) == (values.along(route) == values.sum_for(total, is_shift))
     }
   }
 
@@ -31,8 +30,10 @@ pub fn Row.length(self) -> Size { @edges.entries.size }
 // multiplied by, if any.
 pub fn Row.eliminate(edit self, other: Row, pivot: Size) -> Integer? {
   claim every values: Values {
-    every scale: Int {
-      if other.holds(values, scale) { @holds(values, scale) == (old self).holds(values, scale) }
+    every is_shift: Bool {
+      if other.holds(values, is_shift) {
+        @holds(values, is_shift) == (old self).holds(values, is_shift)
+      }
     }
   }
 
@@ -51,8 +52,10 @@ pub fn Row.eliminate(edit self, other: Row, pivot: Size) -> Integer? {
 
 fn Row.add_multiple(edit self, other: Row, factor: Integer) {
   claim every values: Values {
-    every scale: Int {
-      if other.holds(values, scale) { @holds(values, scale) == (old self).holds(values, scale) }
+    every is_shift: Bool {
+      if other.holds(values, is_shift) {
+        @holds(values, is_shift) == (old self).holds(values, is_shift)
+      }
     }
   }
 
@@ -63,7 +66,9 @@ fn Row.add_multiple(edit self, other: Row, factor: Integer) {
 fn Row.multiply(edit self, factor: Integer) {
   require not factor.is_zero()
   claim every values: Values {
-    every scale: Int { @holds(values, scale) == (old self).holds(values, scale) }
+    every is_shift: Bool {
+      @holds(values, is_shift) == (old self).holds(values, is_shift)
+    }
   }
 
   @edges.multiply(factor)
@@ -75,7 +80,9 @@ fn Row.multiply(edit self, factor: Integer) {
 pub fn Row.normalize(edit self, edge: Size) {
   claim every other: Size { (@edges.at(other) == 0) == ((old @edges).at(other) == 0) }
   claim every values: Values {
-    every scale: Int { @holds(values, scale) == (old self).holds(values, scale) }
+    every is_shift: Bool {
+      @holds(values, is_shift) == (old self).holds(values, is_shift)
+    }
   }
 
   common = @edges.gcd_with(@total)
@@ -87,7 +94,11 @@ pub fn Row.normalize(edit self, edge: Size) {
 
 // Gives back the room that the row needed while it was longer.
 pub fn Row.shrink_to_fit(edit self) {
-  claim identical(self, old self)
+  claim every values: Values {
+    every is_shift: Bool {
+      @holds(values, is_shift) == (old self).holds(values, is_shift)
+    }
+  }
 
   @edges.shrink_to_fit()
 }

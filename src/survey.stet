@@ -7,7 +7,7 @@ import ./blind_spots { BlindSpots, trades }
 import ./essentials { Essentials }
 import ./evidence {
   Bound, Combination, Contradiction, Inference, Measurement, Range, Term, Tolerance,
-  all_solutions_agree, changes_no_total, changes_none, exact, is_reached, is_new_after_others,
+  all_solutions_agree, changes_no_total, changes_none, exact, fit, is_reached, is_new_after_others,
   has_solution, is_new_information, solutions_differ, solves,
 }
 import ./fraction { Fraction }
@@ -33,7 +33,7 @@ pub type Survey {
   }
 
   claim every values: Values {
-    if solves(values, @measurements) { @basis.fits(values, values.denominator) }
+    if solves(values, @measurements) { @basis.is_solved_by(values) }
   }
 
   claim if @essentials is some(essentials) {
@@ -90,10 +90,20 @@ pub fn Survey.record(edit self, route: Route, total: Int, tolerance: Tolerance =
   reduced = @basis.reduce(route.edges, total)
 
   // A combination may have thousands of terms, so it's only looked for if it may be needed.
-  expected = if reduced.is_open() or reduced.agrees() { none } else { @infer(route.edges) }
-  if expected is some(inference) and next.side_passed_by(inference.value) is not none {
-    @measurements.push(next)
-    fail refuse_last(edit @measurements, inference.terms, inference.divisor)
+  if not reduced.is_open() and not reduced.agrees() {
+    expected = @infer(route.edges) else panic("the route is settled")
+    if next.side_passed_by(expected.value) is not none {
+      @measurements.push(next)
+      fail refuse_last(edit @measurements, expected.terms, expected.divisor)
+    }
+
+    proof evidence.agreed_total_is_implied(@measurements, next, expected.value)
+  }
+
+  prove every values: Values {
+    if not reduced.is_open() and solves(values, @measurements) { fit(values, next) }
+  } by {
+    if reduced.agrees() { evidence.own_total_fits(values, next) }
   }
 
   if tolerance > 0 and @essentials is none {
@@ -107,13 +117,7 @@ pub fn Survey.record(edit self, route: Route, total: Int, tolerance: Tolerance =
   }
 
   prove if @essentials is none { has_solution(offered) } by {
-    if expected is some(inference) {
-      evidence.agreed_total_fits(
-        old @measurements,
-        Measurement { route, total, tolerance },
-        inference.value,
-      )
-    } else if reduced.is_open() {
+    if reduced.is_open() {
       evidence.any_total_fits(old @measurements, Measurement { route, total, tolerance })
     }
   }

@@ -8,7 +8,7 @@ part proofs/tableau
 import big { Integer }
 import ./evidence {
   Combination, Measurement, Side, Term, admits, at_limit, changes_no_total, fit, gives,
-  has_solution, is_new_information, is_reached, solves, weighted_along,
+  has_solution, is_new_information, solves, weighted_along,
 }
 import ./fraction { Fraction, divide_exactly, gcd, is_ratio, is_sum }
 import ./values { Values, along_mix, mix, shifted }
@@ -353,10 +353,14 @@ pub fn Draft.total_of(self, terms: [Term], divisor: Integer) -> Fraction {
   Fraction.new(sum.numerator, sum.denominator.mul(divisor))
 }
 
-pub fn Draft.is_at_limit(self, number: Size, side: Side) -> Bool {
-  claim every values: Values {
-    if result and @is_given_by(values) { at_limit(values, @measurements[number], side) }
+pub spec fn Draft.has_at_limit(self, number: Size, side: Side) -> Bool {
+  number < @measurements.size and every values: Values {
+    if @is_given_by(values) { at_limit(values, @measurements[number], side) }
   }
+}
+
+pub fn Draft.is_at_limit(self, number: Size, side: Side) -> Bool {
+  claim if result { @has_at_limit(number, side) } by { limit_is_given(self, number, side) }
 
   @total(number).compare(Fraction.whole(@measurements[number].limit(side))) == 0
 }

@@ -11,6 +11,12 @@ pub spec fn Values.at(self, edge: Int) -> Int {
 // The total along some edges, times the denominator.
 pub spec fn Values.along(self, edges: [Size]) -> Int { edges.sum(edge => @at(edge)) }
 
+// What the numerators along a route have to add up to. A solution gives the route its total, and a
+// shift leaves that alone.
+pub spec fn Values.sum_for(self, total: Int, is_shift: Bool) -> Int {
+  if is_shift { 0 } else { total * @denominator }
+}
+
 // How many times a route crosses an edge.
 pub spec fn crossings(edges: [Size], edge: Int) -> Int { edges.count(crossed => crossed == edge) }
 

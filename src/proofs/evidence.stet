@@ -46,17 +46,23 @@ pub proof fn later_ones_add_nothing(terms: [Term], measurements: [Measurement], 
   }
 }
 
-// A measurement that admits the total that all solutions agree on contradicts none of them.
-pub proof fn agreed_total_fits(measurements: [Measurement], next: Measurement, total: Fraction) {
-  require has_solution(measurements), all_solutions_agree(measurements, next.route.edges, total)
-  require admits(next, total)
-  claim has_solution(measurements + [next])
-
-  prove every values: Values {
-    if solves(values, measurements) { solves(values, measurements + [next]) }
+// Every solution fits a measurement that admits the total that they all agree on.
+pub proof fn agreed_total_is_implied(
+  measurements: [Measurement],
+  next: Measurement,
+  total: Fraction,
+) {
+  require all_solutions_agree(measurements, next.route.edges, total), admits(next, total)
+  claim every values: Values {
+    if solves(values, measurements) { fit(values, next) }
   } by {
     fit_if_admitted(values, next, total)
   }
+}
+
+pub proof fn own_total_fits(values: Values, measurement: Measurement) {
+  require values.along(measurement.route.edges) == measurement.total * values.denominator
+  claim fit(values, measurement)
 }
 
 // A measurement that admits all that one did can take its place.
@@ -106,7 +112,7 @@ pub proof fn any_total_is_reached(
   }
 }
 
-proof fn same_total_fits(a: Values, b: Values, measurement: Measurement) {
+pub proof fn same_total_fits(a: Values, b: Values, measurement: Measurement) {
   require fit(a, measurement)
   require b.along(measurement.route.edges) * a.denominator
     == a.along(measurement.route.edges) * b.denominator
@@ -188,4 +194,116 @@ proof fn one_stays_new(
   }
 
   prove changes_only(mixed, routes + [next], at) and changes_no_total(mixed, measurements)
+}
+
+// A shift that changes none of a combination's measurements doesn't change its route.
+pub proof fn combination_stays(
+  combination: Combination,
+  edges: [Size],
+  measurements: [Measurement],
+  shift: Values,
+) {
+  require combination.stands_for(edges, measurements)
+  require every term in combination.terms {
+    shift.along(measurements[term.measurement].route.edges) == 0
+  }
+
+  claim shift.along(edges) == 0
+
+  terms_stay(shift, combination.terms, measurements)
+}
+
+proof fn terms_stay(shift: Values, terms: [Term], measurements: [Measurement]) {
+  require every term in terms { term_along(term, measurements, shift) == 0 }
+  claim weighted_along(terms, measurements, shift) == 0
+
+  if terms.size > 0 { terms_stay(shift, terms[..terms.size - 1], measurements) }
+}
+
+// Terms with no allowance give weight only to exact measurements.
+proof fn exact_terms_stay(shift: Values, terms: [Term], measurements: [Measurement]) {
+  require changes_no_total(shift, exact(measurements))
+  claim weighted_allowance(terms, measurements) >= 0
+  claim if weighted_allowance(terms, measurements) == 0 {
+    weighted_along(terms, measurements, shift) == 0
+  }
+
+  if terms.last() is some(last) {
+    exact_terms_stay(shift, terms[..terms.size - 1], measurements)
+    prove last.allowance(measurements) >= 0
+    prove if last.allowance(measurements) == 0 { term_along(last, measurements, shift) == 0 }
+  }
+}
+
+// Values that put each of an end's measurements at its limit reach that end.
+pub proof fn limits_reach_end(
+  values: Values,
+  end: Bound,
+  side: Side,
+  edges: [Size],
+  measurements: [Measurement],
+) {
+  require end.combination.stands_for(edges, measurements),
+    proves_end(end, side, edges, measurements)
+  require every term in end.combination.terms {
+    at_limit(values, measurements[term.measurement], term.side_for(side))
+  }
+
+  claim gives(values, edges, end.value)
+
+  Combination { terms, divisor, allowance } = end.combination
+  terms_at_limits(values, terms, side, measurements)
+  sum = weighted_total(terms, measurements) + side.sign * allowance.value()
+  prove values.along(edges) * divisor.value() == sum * values.denominator
+  fraction.ratios_chain(
+    values.along(edges),
+    values.denominator,
+    sum,
+    divisor.value(),
+    end.value.numerator.value(),
+    end.value.denominator.value(),
+  )
+}
+
+proof fn terms_at_limits(values: Values, terms: [Term], side: Side, measurements: [Measurement]) {
+  require every term in terms {
+    term.measurement < measurements.size
+      and at_limit(values, measurements[term.measurement], term.side_for(side))
+  }
+
+  claim weighted_along(terms, measurements, values)
+    == (weighted_total(terms, measurements) + side.sign * weighted_allowance(terms, measurements))
+      * values.denominator
+
+  if terms.last() is some(last) {
+    terms_at_limits(values, terms[..terms.size - 1], side, measurements)
+    term_at_limit(values, last, side, measurements)
+  }
+}
+
+proof fn term_at_limit(values: Values, term: Term, side: Side, measurements: [Measurement]) {
+  require term.measurement < measurements.size
+  require at_limit(values, measurements[term.measurement], term.side_for(side))
+  claim term_along(term, measurements, values)
+    == (term.total(measurements) + side.sign * term.allowance(measurements)) * values.denominator
+}
+
+proof fn one_count_changes(after: [Int], before: [Int], edge: Size, weight: Int, values: Values) {
+  require before.size <= after.size
+  require every other in 0..after.size {
+    after[other] == listed_at(before, other) + if other == edge { weight } else { 0 }
+  }
+
+  claim weigh_listed(after, values)
+    == weigh_listed(before, values) + if edge < after.size { weight * values.at(edge) } else { 0 }
+
+  if after.size > 0 {
+    one_count_changes(
+      after[..after.size - 1],
+      before[..min(before.size, after.size - 1)],
+      edge,
+      weight,
+      values,
+    )
+  }
 }

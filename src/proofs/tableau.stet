@@ -16,29 +16,35 @@ proof fn totals_solve(totals: [Fraction], measurements: [Measurement]) {
   claim has_solution(measurements)
 }
 
-// The total that a draft gives a combination is one that a solution gives its route.
-pub proof fn total_is_reached(
-  draft: Draft,
-  combination: Combination,
-  edges: [Size],
-  total: Fraction,
-) {
-  require combination.stands_for(edges, draft.measurements)
-  require every values: Values {
-    if draft.is_given_by(values) {
-      is_ratio(
-        total,
-        weighted_along(combination.terms, draft.measurements, values),
-        combination.divisor.value() * values.denominator,
-      )
-    }
+pub proof fn draft_is_solution(draft: Draft) {
+  claim any values: Values {
+    draft.is_given_by(values) and solves(values, draft.measurements)
   }
 
-  claim is_reached(draft.measurements, edges, total)
-
   totals_solve(edited(draft.base.totals, draft.edits.totals), draft.measurements)
+}
+
+proof fn limit_is_given(draft: Draft, number: Size, side: Side) {
+  require number < draft.measurements.size
+
+  spec total = edited(draft.base.totals, draft.edits.totals)[number]
+  spec measurement = draft.measurements[number]
+
+  require is_ratio(total, measurement.end(side), 1)
+
+  claim draft.has_at_limit(number, side)
+
   prove every values: Values {
-    if draft.is_given_by(values) { gives(values, edges, total) }
+    if draft.is_given_by(values) { at_limit(values, measurement, side) }
+  } by {
+    fraction.ratios_chain(
+      values.along(measurement.route.edges),
+      values.denominator,
+      total.numerator.value(),
+      total.denominator.value(),
+      measurement.end(side),
+      1,
+    )
   }
 }
 
