@@ -327,11 +327,7 @@ fn Basis.start_again(edit self) {
 fn Basis.tidy(edit self) {
   claim @says_the_same_as(old self)
 
-  for place in 0..@rows.size {
-    invariant @says_the_same_as(old self)
-
-    @shorten(place)
-  }
+  for place in 0..@rows.size { @shorten(place) }
 
   @tidy_at = @sources.size + @sources.size / 8
 }

@@ -46,7 +46,6 @@ pub fn Essentials.of(measurements: [Measurement], edge_count: Size) -> Essential
   var essentials = Essentials { region: Region.new(edge_count), kept: [], numbers: [] }
   var basis = Basis.new(edge_count)
   for number, next in measurements {
-    invariant essentials.stand_for(measurements[..number])
     invariant every values: Values {
       if solves(values, measurements[..number]) { basis.is_solved_by(values) }
     }
@@ -56,11 +55,6 @@ pub fn Essentials.of(measurements: [Measurement], edge_count: Size) -> Essential
     }
 
     reduced = basis.reduce(next.route.edges, next.total)
-    prove every values: Values {
-      if reduced.agrees() and solves(values, measurements[..number]) { fit(values, next) }
-    } by {
-      evidence.own_total_fits(values, next)
-    }
 
     if essentials.admit_last(measurements[..number + 1], is_implied: reduced.agrees()) is not none {
       panic("the measurements have a solution")
@@ -73,12 +67,9 @@ pub fn Essentials.of(measurements: [Measurement], edge_count: Size) -> Essential
       }
     }
 
-    spec before = basis
     basis.add_reduced(next.route.edges, next.total, reduced)
     prove every values: Values {
       if solves(values, measurements[..number + 1]) { basis.is_solved_by(values) }
-    } by {
-      prove before.is_solved_by(values)
     }
   }
 

@@ -491,17 +491,7 @@ fn add_listed(edit counts: List<Int>, edges: [Size], weight: Int, max_edge: Int)
     }
   }
 
-  for at, edge in edges {
-    invariant every other: Size {
-      listed_at(counts, other)
-        == listed_at(old counts, other) + weight * crossings(edges[..at], other)
-    }
-
-    invariant every values: Values {
-      weigh_listed(counts, values)
-        == weigh_listed(old counts, values) + weight * values.along(edges[..at])
-    }
-
+  for edge in edges {
     spec before = counts
     if edge >= counts.size {
       if edge > max_edge { return false }

@@ -30,7 +30,6 @@ pub spec fn Region.stands_for(self, measurements: [Measurement]) -> Bool {
 pub fn Region.new(edge_count: Size) -> Region {
   claim result.stands_for([])
 
-  prove solves(Values { numerators: [] }, [])
   Region {
     basis: Basis.new(edge_count),
     solver: Solver.new(edge_count),

@@ -97,11 +97,7 @@ pub fn Repeats.add_independent(edit self, measurements: [Measurement]) {
       any shift: Values { moves_only(shift, first, @families, measurements) }
     }
   } by {
-    if first < number {
-      stays_loose_after_new(first, old @families, measurements)
-    } else {
-      new_one_is_loose(old @families, measurements)
-    }
+    if first < number { stays_loose_after_new(first, old @families, measurements) }
   }
 }
 
@@ -122,6 +118,8 @@ pub fn Repeats.add_combination(edit self, combination: Combination, measurements
 
   for at, term in combination.terms {
     invariant @stand_for(measurements[..measurements.size - 1]) and @families == old @families
+
+    // So a family that's still loose has no part in the combination.
     invariant every done in combination.terms[..at] { not @is_loose(done.measurement) }
 
     @tightest[@families[term.measurement]] = none
@@ -151,13 +149,6 @@ fn Repeats.add_repeat(edit self, repeated: Size, measurements: [Measurement]) {
 
   @families.push(family)
   @tightest.push(none)
-  prove every first, listed in @tightest {
-    if listed is not none {
-      any shift: Values { moves_only(shift, first, @families, measurements) }
-    }
-  } by {
-    stays_loose_after_repeat(first, old @families, repeated, measurements)
-  }
 }
 
 fn Tightest.include(edit self, number: Size, measurements: [Measurement]) {

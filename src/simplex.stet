@@ -80,8 +80,6 @@ fn follow(
 
   var move = copy draft.move(slot), joined = List<(Limit, Size)>()
   loop {
-    invariant draft.is_for_the_same_as(old draft) and draft.can_make(move)
-
     rate = aim.weights.times(move)
     direction = aim.side.sign * rate.sign()
     Stop { measurement, steps } = first_stop(draft, move, direction)

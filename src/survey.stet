@@ -182,7 +182,6 @@ pub fn Survey.correct(edit self, number: Size, total: Int, tolerance: Tolerance?
   for at, measurement in @measurements {
     invariant fresh.measurements == offered[..at] and identical(fresh.graph, @graph)
 
-    prove fresh.measurements + [if at == number { right } else { measurement }] == offered[..at + 1]
     prove every found: Contradiction {
       if found.adds_up(offered[..at + 1]) { found.adds_up(offered) }
     } by {

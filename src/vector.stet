@@ -50,9 +50,7 @@ pub fn Vector.is_zero(self) -> Bool { @entries.is_empty() }
 
 pub fn Vector.shrink_to_fit(edit self) {
   claim every position: Size { @at(position) == (old self).at(position) }
-  claim every values: Values { @dot(values) == (old self).dot(values) } by {
-    dot_of_sum(1, self, 1, old self, 0, self, values)
-  }
+  claim every values: Values { @dot(values) == (old self).dot(values) }
 
   @entries.shrink_to_fit()
 }

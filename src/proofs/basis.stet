@@ -10,8 +10,6 @@ proof fn unseen_edge_is_open(basis: Basis, route: [Size], edge: Size) {
 
   prove every listed in basis.rows {
     if listed is some(row) { row.edges.dot(unit(edge)) == 0 }
-  } by {
-    if listed is some(row) { dot_unit(row.edges, edge) }
   }
 }
 
@@ -37,13 +35,7 @@ proof fn shift_for_works(rows: [Row?], order: Order, rest: Vector, lead: Size, e
 
   pivot = order.edges[end - 1]
   dot_unit(rest, pivot)
-  if end == lead + 1 {
-    prove every i in 0..end {
-      if rows[i] is some(row) { row.edges.dot(unit(pivot)) == 0 }
-    } by {
-      if rows[i] is some(row) { dot_unit(row.edges, pivot) }
-    }
-  } else {
+  if end > lead + 1 {
     shift_for_works(rows, order, rest, lead, end - 1)
     before = shift_for(rows, order, lead, end - 1)
     if rows[end - 1] is some(last) {
@@ -52,10 +44,7 @@ proof fn shift_for_works(rows: [Row?], order: Order, rest: Vector, lead: Size, e
       prove every i in 0..end {
         if rows[i] is some(row) { row.edges.dot(mix(x, before, y, unit(pivot), 1)) == 0 }
       } by {
-        if rows[i] is some(row) {
-          dot_mix(row.edges, x, before, y, unit(pivot))
-          dot_unit(row.edges, pivot)
-        }
+        if rows[i] is some(row) { dot_mix(row.edges, x, before, y, unit(pivot)) }
       }
     }
   }
@@ -66,5 +55,4 @@ proof fn free_lead_is_open(basis: Basis, rest: Vector, lead: Size) {
   claim any shift: Values { basis.allows(shift) and rest.dot(shift) != 0 }
 
   shift_for_works(basis.rows, basis.order, rest, lead, basis.rows.size)
-  prove basis.allows(shift_for(basis.rows, basis.order, lead, basis.rows.size))
 }

@@ -55,8 +55,6 @@ pub proof fn agreed_total_is_implied(
   require all_solutions_agree(measurements, next.route.edges, total), admits(next, total)
   claim every values: Values {
     if solves(values, measurements) { fit(values, next) }
-  } by {
-    fit_if_admitted(values, next, total)
   }
 }
 
@@ -230,8 +228,6 @@ proof fn exact_terms_stay(shift: Values, terms: [Term], measurements: [Measureme
 
   if terms.last() is some(last) {
     exact_terms_stay(shift, terms[..terms.size - 1], measurements)
-    prove last.allowance(measurements) >= 0
-    prove if last.allowance(measurements) == 0 { term_along(last, measurements, shift) == 0 }
   }
 }
 
@@ -253,16 +249,6 @@ pub proof fn limits_reach_end(
 
   Combination { terms, divisor, allowance } = end.combination
   terms_at_limits(values, terms, side, measurements)
-  sum = weighted_total(terms, measurements) + side.sign * allowance.value()
-  prove values.along(edges) * divisor.value() == sum * values.denominator
-  fraction.ratios_chain(
-    values.along(edges),
-    values.denominator,
-    sum,
-    divisor.value(),
-    end.value.numerator.value(),
-    end.value.denominator.value(),
-  )
 }
 
 proof fn terms_at_limits(values: Values, terms: [Term], side: Side, measurements: [Measurement]) {

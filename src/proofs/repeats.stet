@@ -35,12 +35,6 @@ pub proof fn stops_are_reached(
       } by {
         stop_is_reached(repeats, terms, side, measurements, values, shift, count - 1)
       }
-    } else {
-      prove every values: Values {
-        if are_at_limits(values, repeats, terms, side, measurements, count - 1) {
-          are_at_limits(values, repeats, terms, side, measurements, count)
-        }
-      }
     }
   }
 }
@@ -109,7 +103,6 @@ proof fn stop_is_reached(
   } by {
     if at != next {
       other = measurements[term.measurement]
-      prove repeats.families[term.measurement] != first
       fraction.ratios_chain(
         moved.along(other.route.edges),
         moved.denominator,
@@ -120,8 +113,6 @@ proof fn stop_is_reached(
       )
     }
   }
-
-  prove are_at_limits(moved, repeats, terms, side, measurements, next + 1)
 }
 
 proof fn limits_are_in_order(values: Values, a: Measurement, b: Measurement) {
@@ -151,25 +142,6 @@ proof fn one_term_is_repeat(combination: Combination, measurements: [Measurement
   prove every values: Values {
     values.along(measurements[measurements.size - 1].route.edges)
       == values.along(measurements[combination.terms[0].measurement].route.edges)
-  } by {
-    earlier = measurements[..measurements.size - 1]
-    prove evidence.weighted_along(combination.terms, earlier, values)
-      == evidence.term_along(combination.terms[0], earlier, values)
-  }
-}
-
-proof fn new_one_is_loose(families: [Size], measurements: [Measurement]) {
-  require measurements.size == families.size + 1
-  require is_new_information(measurements[families.size].route.edges, measurements[..families.size])
-  claim any shift: Values {
-    moves_only(shift, families.size, families + [Size(families.size)], measurements)
-  }
-
-  prove every shift: Values {
-    if shift.along(measurements[families.size].route.edges) != 0
-        and changes_no_total(shift, measurements[..families.size]) {
-      moves_only(shift, families.size, families + [Size(families.size)], measurements)
-    }
   }
 }
 
@@ -202,33 +174,6 @@ proof fn stays_loose_after_new(first: Size, families: [Size], measurements: [Mea
     prove every number, other in measurements {
       mixed.along(other.route.edges)
         == if number < families.size { x * own.along(other.route.edges) } else { 0 }
-    } by {
-      along_mix(x, own, y, shift, 1, other.route.edges)
-    }
-
-    prove moves_only(mixed, first, families + [Size(families.size)], measurements)
-  }
-}
-
-proof fn stays_loose_after_repeat(
-  first: Size,
-  families: [Size],
-  repeated: Size,
-  measurements: [Measurement],
-) {
-  require measurements.size == families.size + 1, repeated < families.size
-  require any own: Values {
-    moves_only(own, first, families, measurements[..families.size])
-  }
-
-  require have_same_route(measurements[families.size], measurements[repeated])
-  claim any shift: Values {
-    moves_only(shift, first, families + [families[repeated]], measurements)
-  }
-
-  prove every own: Values {
-    if moves_only(own, first, families, measurements[..families.size]) {
-      moves_only(own, first, families + [families[repeated]], measurements)
     }
   }
 }
@@ -258,12 +203,5 @@ proof fn stays_loose_after_combination(
     if moves_only(own, first, families, measurements[..families.size]) {
       moves_only(own, first, families + [Size(families.size)], measurements)
     }
-  } by {
-    evidence.combination_stays(
-      combination,
-      measurements[families.size].route.edges,
-      measurements[..families.size],
-      own,
-    )
   }
 }

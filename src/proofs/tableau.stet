@@ -263,8 +263,6 @@ proof fn new_rate_follows(
     scaled = mix(scale, shift, 0, shift, shift.denominator)
     prove every number, measurement in measurements {
       scaled.along(measurement.route.edges) == after.at(number) * scaled.denominator
-    } by {
-      along_mix(scale, shift, 0, shift, shift.denominator, measurement.route.edges)
     }
   }
 }
