@@ -355,13 +355,14 @@ fn Basis.refresh(edit self, stale: [Size], work: Int) {
   }
 }
 
-// Clears other pivots from the row at this place, and returns the work that it took.
+// Clears the other pivots from the row at this place, within these limits or not at all, and
+// returns the work that it took. Rows that were only partly cleared would have ever larger numbers.
 fn Basis.clear(edit self, place: Size, max_work: Int, max_length: Size) -> Int {
   claim @sources == old @sources
 
   var found = Reduction { row: @rows[place] else panic("there's a row to clear") }
   @eliminate(edit found, place, :within(max_work))
-  if found.row.length() <= max_length {
+  if found.work <= max_work and found.row.length() <= max_length {
     found.row.normalize(@order.edges[place])
     found.row.shrink_to_fit()
     if @lead_of(found.row) != place { panic("lower rows don't have this one's pivot") }
