@@ -1,10 +1,9 @@
 // Times each call on large networks, and checks the answers against the delays that were planted.
 // The argument is roughly the number of edges. The backbone always has the same size.
 
-import pathtotals {
-  Diagnosis, Edge, Fraction, Graph, Measurement, Permitted, Probe, Range, Route, Survey,
-}
+import pathtotals { Diagnosis, Edge, Fraction, Graph, Measurement, Permitted, Probe, Route, Survey }
 import random
+import ./support/networks { backbone, check_holds }
 
 data Network { name: Text, edges: List<Edge>, endpoints: List<Text> }
 
@@ -166,25 +165,6 @@ fn with_noise(
   })
 }
 
-fn check_holds(range: Range, truth: Int) {
-  if range.low.value.compare(Fraction.of(truth)) > 0
-      or range.high.value.compare(Fraction.of(truth)) < 0 {
-    panic("a range leaves out the truth")
-  }
-}
-
-// A random tree, and half as many links again.
-fn backbone(node_count: Size, edit rng: random.Rng) -> Graph {
-  var links = Set<(Int, Int)>()
-  for node in 1..node_count { links.add((rng.below(node), node)) }
-  while links.size < node_count - 1 + node_count / 2 {
-    (a, b) = (rng.below(node_count), rng.below(node_count))
-    if a < b { links.add((a, b)) }
-  }
-
-  Graph.new(links.keys().map(((a, b)) => Edge.two_way("n{a}", "n{b}")))
-}
-
 // A shortest route between each two of these nodes.
 fn shortest_routes(graph: Graph, ends: [Text]) -> List<Route> {
   var routes = List<Route>()
@@ -232,7 +212,7 @@ fn run_wrong_start(graph: Graph, measurements: [Measurement], delays: [Int]) {
 
 // Measures far more routes than it takes to settle them, so that each range depends on many.
 fn run_backbone(node_count: Size, noise: Noise, is_shuffled: Bool, edit rng: random.Rng) {
-  graph = backbone(node_count, edit rng)
+  graph = backbone(node_count, node_count - 1 + node_count / 2, edit rng)
   delays = graph.edges.map(_ => rng.below(1_000_000))
   var nodes = graph.nodes.keys()
   rng.shuffle(edit nodes)
