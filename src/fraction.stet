@@ -122,7 +122,11 @@ pub fn is_one(n: Integer) -> Bool { n.to_int() == 1 }
 // The greatest common divisor, which is never negative.
 pub fn gcd(a: Integer, b: Integer) -> Integer { a.magnitude.gcd(b.magnitude).to_integer() }
 
-pub fn lcm(a: Integer, b: Integer) -> Integer { a.mul(divide_exactly(b, gcd(a, b))) }
+pub fn lcm(a: Integer, b: Integer) -> Integer {
+  claim if a.value() != 0 and b.value() != 0 { result.value() != 0 }
+
+  a.mul(divide_exactly(b, gcd(a, b)))
+}
 
 pub fn divide_exactly(n: Integer, divisor: Integer) -> Integer {
   claim result.value() * divisor.value() == n.value()

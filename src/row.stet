@@ -29,6 +29,7 @@ pub fn Row.length(self) -> Size { @edges.entries.size }
 // Removes `pivot` by adding a multiple of `other`. Returns the factor that this row first had to be
 // multiplied by, if any.
 pub fn Row.eliminate(edit self, other: Row, pivot: Size) -> Integer? {
+  claim @edges.at(pivot) == 0
   claim every values: Values {
     every is_shift: Bool {
       if other.holds(values, is_shift) {
