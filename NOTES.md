@@ -25,13 +25,17 @@ tolerance of its total, ends included.
 9. A range is never wider than my measurements allow: some solution reaches each end.
 10. Once a measurement is corrected, no answer that I ask for rests on its old total or its old tolerance.
 11. A correction never changes, drops or renumbers any other measurement.
+12. No answer is loosened to save time. Each value and each end of a range comes with the combination
+    that proves it.
+13. The order in which I record measurements that can all be true never changes a value or a range's ends.
 
 ## Other rules
 - A total with no tolerance is exact, so two that disagree by 1 contradict each other. A value or an end
   of a range may be negative, which isn't a contradiction, and a total of 0 doesn't pin its edges to 0.
 - A measurement that repeats what's known is accepted and gets a number. A value's combination uses
   only the measurements with tolerance 0 that the earlier such ones didn't settle. A range's may use any.
-- The order of recording never changes a range's ends, but it may change which combination proves them.
+- The order of recording may change which combination proves a value or a range's end. Where several
+  combinations prove an end, or several sets would refuse a measurement, any of them may be given.
 - One contradiction is reported at a time: the first, in the order of recording. A corrected
   measurement keeps its place in that order, so the set for a refused correction may end with a later one.
 - Edges can't be told apart if every measured or permitted route crosses them together, in the same
@@ -64,6 +68,11 @@ tolerance of its total, ends included.
   measurement. One that gives no tolerance keeps the one in force, even if an earlier correction set it.
 - A correction takes no longer than about the time to record the whole survey afresh.
 - The size that matters is 10,000 edges, with a few hundred endpoints and short routes. The slow cases
-  in README.md are accepted as limits. There, recording a plan three times over with noise and finding
-  every edge's range takes under ten seconds. With the 1,225 shortest routes among 50 of 200 nodes,
-  recording takes under a minute, and a range under ten seconds. No answer is loosened to save time.
+  in README.md are accepted as limits. At that size, each of these takes under ten seconds, in any order
+  of recording, and not counting the time to find the permitted routes or the plan:
+  - recording a plan three times over with noise, together with finding every edge's range
+  - recording a plan exactly, or one shortest route for each pair of a fat tree's racks
+  - a correction to either of those
+  - the range of any stretch of a line, where each edge and the whole line have been measured
+- With the 1,225 shortest routes among 50 of 200 nodes, recording takes under a minute, and a range
+  under ten seconds.

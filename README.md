@@ -162,7 +162,8 @@ adds none can still narrow a range, but `suggest` and `plan` never offer it.
 **Proved**
 - A survey's measurements always have a solution. `record`, `Survey.of` and `correct` accept figures
   exactly when that stays true. So totals that are all within their tolerances of the truth are never
-  refused. Where the route already has a range, that verdict is checked on every call, as below.
+  refused. Where the route already has a range, that verdict is checked on every call, as below,
+  unless the total is just the one that the exact measurements give.
 - `record` adds just the measurement that it's given, and one that it refuses leaves the list of
   measurements as it was.
 - `correct` puts just the figures that you give in the list of measurements, and never changes, drops
@@ -173,6 +174,8 @@ adds none can still narrow a range, but `suggest` and `plan` never offer it.
 - `value` and `predict` give none only if two solutions of the exact measurements differ on that edge
   or route.
 - `range` and `predict_range` give none only if solutions can give that edge or route any total at all.
+  For all four, the search for a combination is only tested. So if it finds none, that's checked on
+  every call, by a row reduction that's proved.
 - Each of `runs` is a stretch of an exactly measured route, and each of `stretches` is one of a measured
   route, with the same nodes and edges.
 - `suggest` gives a kept route that adds information. It gives none only if no kept route would.
@@ -223,8 +226,9 @@ So is a negative tolerance, or a number that no measurement has.
 - A suggested route is as short as it can be, and no plan has fewer routes.
 - `runs` and `stretches` find every finest piece, in order, and `blind_spots` finds every pair of
   inseparable edges.
-- The search for a solution or a range's end finishes, and passes the checks above. A refused
-  measurement doesn't change which combinations you're given.
+- The search for a combination, a solution or a range's end finishes, and passes the checks above. A
+  refused measurement doesn't change which combinations you're given.
+- A combination is in lowest terms, and a value's uses the earliest exact measurements that it can.
 - A corrected survey gives the same combinations, runs and stretches as one recorded afresh.
 - A contradiction or a conflict has no member to spare.
 - A valid route or list of endpoints is accepted, `max_steps` limits the search, and a `Permitted` for
@@ -243,28 +247,45 @@ plan and the blind spots take under a second, `Permitted.between` included.
 Recording a plan three times over with noise, and then finding every edge's range, takes about a second
 on the grid and less on the others. A survey that has no tolerance pays nothing for them.
 
+Less regular surveys take a little longer, in whatever order they're recorded. A backbone here is a
+random tree, and more links at random.
+
+| Survey | Time |
+|-|-|
+| The plan for 200 random pairs on a backbone of 5,000 nodes, or for round trips from 20 nodes | Up to 2 seconds to record exactly |
+| The same three times over with noise, and every edge's range | Up to 4 seconds in the plan's order, and 7 in any other |
+| One shortest route for each pair of a fat tree's 350 racks, exactly | Under 2 seconds to record |
+| Each edge of a line and the whole line, with tolerances | A tenth of a second for any stretch's range |
+
+An answer takes time for its combination. For those pairs, or that fat tree if its routes are shuffled,
+each has 500 to 1,500 terms and takes up to a millisecond. Every edge's value then takes 2 seconds for
+the pairs, and about 10 for the fat tree.
+
 Overlapping routes with tolerances cost more. Take a backbone of 200 nodes joined by a random tree and
 100 more links, and the 1,225 shortest routes among 50 of them, each off by up to 100. Recording them
 takes under a second, and so does any one range.
 
 Each correction records the whole survey again, with the new figures, so it takes about as long as that
-would, and holds both surveys in memory until it's done. In all these cases that's about a second at most.
-[test/large.stet](test/large.stet) measures these.
+would, and holds both surveys in memory until it's done. In all these cases that's about 2 seconds at most,
+or twice that if it gives an exact survey its first tolerance. The scripts in [test/](test/) measure these.
 
 Five things cost far more:
 - **Many more overlapping routes with tolerances.** On that backbone, `stretches` finds some 180 ranges,
   and took 15 to 60 seconds. With 300 nodes and 2,775 routes, recording took 6 seconds and a range up to
   4. With 400 nodes and 4,950 routes, each took 25 seconds. On 10,000 edges, adding a second plan for
   other endpoints took 5 seconds on a grid, and then a range took up to 2. On a mesh, just 4,000 of its
-  routes took 36 seconds, and each thousand took several times as long as the one before.
+  routes took 36 seconds, and each thousand took several times as long as the one before. On the line,
+  with 20 long stretches measured too, a range took up to 2 seconds, and with 60 it took 27. After a
+  noisy plan for pairs, one other route made a range take half a second, and three made it 6 seconds.
 - **Pairs that have little in common** each need a search of their own. On a mesh or a grid of two-way
   edges, 1,000 took 20 seconds. On a grid of one-way edges, 100 took 100 seconds. If you mean every
   pair of some nodes, use `:any_two`.
 - **Many long routes** take time and memory for their total length. Joining opposite corners of a grid
-  took 3 seconds, and recording the plan took 7. Surveying a ladder from its two ends took 1 GB for
-  3,000 edges, and over 5 GB for 10,000.
+  took a second, and recording the plan took 4. Surveying a ladder from its two ends took 600 MB for
+  3,000 edges, and that grows with the square of its length.
 - **Long routes that overlap irregularly** need most of the measurements in each proof, with weights
-  that are hundreds of bits long. Recording random zigzags across a grid took 5 seconds for 480 edges,
-  and 94 seconds for 1,012.
+  that are hundreds of bits long. Recording random zigzags across a grid took 2 seconds for 480 edges,
+  and 85 seconds for 1,012. Long shortest routes on a grid are like that if ties are broken at random.
+  Those among 300 nodes took 12 seconds to record shuffled, and adding 1,000 to a noisy plan took a minute.
 - **Calling `suggest` for every route** takes minutes, since each call starts afresh. `plan` gives the
   same routes in under a tenth of a second.
